@@ -1,0 +1,3 @@
+# conntable
+
+A connection table for homemade transports, which opens and closes connections as SPEC.md describes.
