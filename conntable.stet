@@ -1,11 +1,233 @@
 // A connection table: it opens and closes a transport's connections, and does no I/O of its own.
+//
+// Give it each packet that arrives and the time, and send the packets that it returns.
 
 pub module
 
-import ./packet
+import ./flow_map { Flow, FlowMap, Slot }
+import ./link { Change, Link }
+import ./packet { Tag, no_tag }
+import ./settings
+import ./tags { TagSource }
+import ./tiny { TinyRecords }
+
+pub type Capacity = settings.Capacity
 
 pub type Endpoint = packet.Endpoint
 pub type Kind = packet.Kind
 pub type Packet = packet.Packet
+pub type Settings = settings.Settings
+pub type State = link.State
+pub type Ending = link.Ending
 
 pub const packet_size = packet.packet_size
+
+// Refers to one connection, and never to a later one. `slot` is less than `max_connections`, and no
+// two live connections share it, so it can index a transport's own buffers.
+pub type Connection { flow: Flow, tag: Tag, pub readonly slot: u32 }
+
+Connection is Equal
+
+pub fn Connection.peer(self) -> Endpoint {
+  Endpoint { host: @flow.peer_host, port: @flow.peer_port }
+}
+
+pub fn Connection.local_port(self) -> u16 { @flow.local_port }
+
+// Events are only about connections that came from `connect` or `accept`.
+pub type Event = connected(Connection) | ended(Connection, Ending)
+
+pub data Output { send: Packet? = none, event: Event? = none }
+
+pub type ConnectError = in_use | full
+
+ConnectError is Shown {
+  fn text(self) -> Text {
+    match self {
+      :in_use => "there's already a connection between those ports"
+      :full => "the table already has max_connections connections"
+    }
+  }
+}
+
+// A flow is in at most one of the stores. Each has its own room, so none can crowd out another.
+pub unique type Table {
+  pub readonly host: u32,
+  pub readonly settings: Settings,
+  tags: TagSource,
+  listening: List<u64>,  // One bit for each port.
+  links: FlowMap<Link>,  // Its queue is the acceptance queue.
+  half_open: TinyRecords,
+}
+
+// Takes all the memory that the table will ever use. The secret should be random, since whoever
+// knows it can forge packets.
+pub fn Table.new(host: u32, secret: [u8; 16], settings: Settings) -> Table {
+  seed = tags.hash_seed(secret)
+  Table {
+    host,
+    settings,
+    tags: TagSource(secret),
+    listening: List.filled(65_536 / 64, u64(0)),
+    links: FlowMap.new(settings.max_connections, seed, Link.opening(no_tag)),
+    half_open: TinyRecords(settings.max_half_open, settings.quiet_period(), seed),
+  }
+}
+
+pub fn Table.listen(edit self, port: u16) { @listening[port / 64] |= u64(1) << (port % 64) }
+
+// Connections that are already waiting for `accept` stay.
+pub fn Table.stop_listening(edit self, port: u16) {
+  @listening[port / 64] &= ~(u64(1) << (port % 64))
+}
+
+pub fn Table.is_listening(self, port: u16) -> Bool {
+  ((@listening[port / 64] >> (port % 64)) & 1) == 1
+}
+
+// Begins a handshake, and returns the connection and the packet to send. A `connected` or an
+// `ended` event will say how it went.
+pub fn Table.connect(edit self, local_port: u16, peer: Endpoint) -> (Connection, Packet)
+    fails ConnectError {
+  flow = Flow { peer_host: peer.host, peer_port: peer.port, local_port }
+  if @links.find(flow) is not none { fail ConnectError.in_use }
+  if @links.is_full() { fail ConnectError.full }
+
+  // If the peer has opened too, it may have taken up our offer, so that has to remain our tag.
+  tag = @take_half_open(flow) else @tags.issue(flow)
+  slot = @links.add(flow, Link.opening(tag))
+  (@connection_at(slot), @packet_from(slot, :open))
+}
+
+// Returns the connection that has waited longest, on any port.
+pub fn Table.accept(edit self) -> Connection? {
+  slot = try @links.first_queued()
+  @links.dequeue(slot)
+  @links.at(slot).is_queued = false
+  @connection_at(slot)
+}
+
+// Returns none once the connection has ended.
+pub fn Table.state(self, connection: Connection) -> State? {
+  @links.at(try @slot_of(connection)).state
+}
+
+pub data Counts { connections: Size, awaiting_accept: Size, half_open: Size }
+
+pub fn Table.counts(self) -> Counts {
+  Counts {
+    connections: @links.size,
+    awaiting_accept: @links.queue_size,
+    half_open: @half_open.count(),
+  }
+}
+
+// Takes a packet from the wire. Any packet is allowed, however old, repeated or forged.
+pub fn Table.receive(edit self, incoming: Packet) -> Output {
+  if incoming.to.host != @host { return Output {} }
+
+  flow = flow_of(incoming)
+  if @links.find(flow) is some(slot) {
+    if @links.at(slot).owns(incoming) { return @hear(slot, incoming) }
+    return Output { send: @answer_stranger(slot, incoming) }
+  }
+
+  match incoming.kind {
+    :open => Output { send: @answer_open(flow, incoming) }
+    :confirm => Output { send: @answer_confirm(flow, incoming) }
+    else => Output {}
+  }
+}
+
+fn flow_of(incoming: Packet) -> Flow {
+  Flow {
+    peer_host: incoming.from.host,
+    peer_port: incoming.from.port,
+    local_port: incoming.to.port,
+  }
+}
+
+fn Table.hear(edit self, slot: Slot, incoming: Packet) -> Output {
+  reaction = @links.at(slot).hear(incoming)
+  send = reaction.reply.map(kind => incoming.reply(kind))
+  change = reaction.change else return Output { send }
+  Output { send, event: @apply(slot, change) }
+}
+
+// Carries out a link's change, and returns what the application should be told of it.
+fn Table.apply(edit self, slot: Slot, change: Change) -> Event? {
+  connection = @connection_at(slot)
+  match change {
+    :connected => :connected(connection)
+    :ended(ending) => {
+      @links.remove(slot)
+      :ended(connection, ending)
+    }
+  }
+}
+
+// Answers a packet that has a link's endpoints, but isn't meant for it.
+fn Table.answer_stranger(self, slot: Slot, incoming: Packet) -> Packet? {
+  if incoming.kind is :open and not @links.at(slot).has_peer() {
+    return offer(incoming, @links.at(slot).tag)  // Both ends have opened at once.
+  }
+
+  none
+}
+
+// A half-open record keeps nothing from an open, so an old open can't disturb a new handshake.
+// It never resends its offer either, which would multiply a flood of opens with forged senders.
+fn Table.answer_open(edit self, flow: Flow, open: Packet) -> Packet? {
+  if not @is_listening(flow.local_port) { return open.reply(:refuse) }
+
+  if @half_open.find(flow) is some(slot) {
+    @half_open.renew(slot)
+    return offer(open, @half_open.tag_at(slot))
+  }
+
+  if @half_open.is_full() { @half_open.remove_oldest() }
+  tag = @tags.issue(flow)
+  @half_open.add(flow, tag)
+  offer(open, tag)
+}
+
+fn offer(open: Packet, tag: Tag) -> Packet { Packet { ..open.reply(:offer), from_tag: tag } }
+
+fn Table.answer_confirm(edit self, flow: Flow, confirm: Packet) -> Packet? {
+  slot = try @half_open.find(flow)
+  if @half_open.tag_at(slot) != confirm.to_tag or not @is_listening(flow.local_port) { return none }
+
+  // The peer will confirm again, and there may be room by then.
+  if @links.queue_size >= @settings.backlog or @links.is_full() { return none }
+
+  @half_open.remove(slot)
+  @links.enqueue(@links.add(flow, Link.queued(confirm.to_tag, confirm.from_tag)))
+  confirm.reply(:ack)
+}
+
+fn Table.take_half_open(edit self, flow: Flow) -> Tag? {
+  slot = try @half_open.find(flow)
+  tag = @half_open.tag_at(slot)
+  @half_open.remove(slot)
+  tag
+}
+
+fn Table.slot_of(self, connection: Connection) -> Slot? {
+  slot = try @links.find(connection.flow)
+  if @links.at(slot).tag == connection.tag { slot } else { none }
+}
+
+fn Table.connection_at(self, slot: Slot) -> Connection {
+  Connection { flow: @links.flow_at(slot), tag: @links.at(slot).tag, slot }
+}
+
+fn Table.packet_from(self, slot: Slot, kind: Kind) -> Packet {
+  flow = @links.flow_at(slot)
+  Packet {
+    kind,
+    from: Endpoint { host: @host, port: flow.local_port },
+    to: Endpoint { host: flow.peer_host, port: flow.peer_port },
+    from_tag: @links.at(slot).tag,
+    to_tag: @links.at(slot).peer_tag,
+  }
+}

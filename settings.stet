@@ -1,0 +1,32 @@
+// What a table is told when it's made.
+
+import ./tiny
+
+// Slots are numbered in 32 bits, and the quiet records' room is the sum of two of these.
+pub type Capacity = Int where 1 <= it < 1 << 31
+
+// All the tables on a wire have to agree on `max_packet_lifetime` and `timeout`.
+pub data Settings {
+  // The longest time from a table returning a packet to another being given its last copy.
+  max_packet_lifetime: Duration,
+
+  // How long a handshake, a close or a probe may go unanswered.
+  timeout: Duration = 10s,
+
+  // Connections with a full record: those that we're opening, and those that are established.
+  max_connections: Capacity = 10_000,
+
+  // How many of those may be waiting for `accept`.
+  backlog: Capacity = 1000,
+
+  // Handshakes that peers have begun. One more than this pushes out the oldest.
+  max_half_open: Capacity = 100_000,
+}
+  where 0s < max_packet_lifetime,
+    0s < timeout,
+    timeout + 2 * max_packet_lifetime <= tiny.longest_lifetime
+
+// How long an end can go on hearing of a connection after it last sent a packet. That packet takes
+// up to a lifetime to arrive, the peer retries until its timeout, and its last try takes a
+// lifetime.
+pub fn Settings.quiet_period(self) -> Duration { @timeout + 2 * @max_packet_lifetime }

@@ -1,0 +1,25 @@
+// Issues tags. A flow never gets the same tag twice from one source, and someone who can't see a
+// flow's packets can't guess its tags. As in RFC 6528, a tag is a counter plus a keyed hash.
+
+import siphash
+import ./flow_map { Flow }
+import ./packet { Tag, no_tag }
+
+pub type TagSource { secret: [u8; 16], pub readonly issued: Int = 0 } where issued >= 0
+
+pub fn TagSource.new(secret: [u8; 16]) -> TagSource { TagSource { secret } }
+
+pub fn TagSource.issue(edit self, flow: Flow) -> Tag {
+  claim result != no_tag
+
+  @issued += 1
+  tag_for(siphash.siphash13(@secret, flow.bits(), []), u64(@issued))
+}
+
+// Tags are odd, which keeps them clear of `no_tag` and leaves 63 bits, as many as the counter has.
+fn tag_for(offset: u64, serial: u64) -> Tag { ((offset +% serial) <<% 1) | 1 }
+
+// Returns a seed for the hash tables, which gives nothing away about the tags.
+pub fn hash_seed(secret: [u8; 16]) -> [u64; 2] {
+  [siphash.siphash13(secret, 0, "seed"), siphash.siphash13(secret, 1, "seed")]
+}

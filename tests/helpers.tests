@@ -1,0 +1,48 @@
+// Two hosts whose packets a test carries by hand.
+
+import conntable { Connection, Endpoint, Output, Packet, Settings, Table }
+
+pub const client_end = Endpoint { host: 1, port: 5000 }
+pub const server_end = Endpoint { host: 2, port: 80 }
+
+pub const small = Settings {
+  max_packet_lifetime: 1s,
+  max_connections: 4,
+  backlog: 2,
+  max_half_open: 4,
+}
+
+// Every boot has the same secret, so a host that reboots issues the same tags again.
+pub fn new_table(host: u32, settings: Settings = small) -> Table {
+  Table(host, [u8.wrap(host); 16], settings)
+}
+
+pub fn new_server(settings: Settings = small) -> Table {
+  var server = new_table(server_end.host, settings)
+  server.listen(server_end.port)
+  server
+}
+
+pub fn sent(output: Output) -> Packet { output.send else panic("no packet was sent") }
+
+pub fn answer(edit table: Table, packet: Packet) -> Packet { sent(table.receive(packet)) }
+
+pub fn accepted(edit table: Table) -> Connection { table.accept() else panic("nothing to accept") }
+
+// Runs a handshake up to its confirm, which it returns undelivered.
+pub fn begin(edit client: Table, edit server: Table, port: u16 = 5000) -> (Connection, Packet) {
+  (connection, open) = client.connect(port, server_end)
+  offer = answer(edit server, open)
+  (connection, answer(edit client, offer))
+}
+
+// Returns the client's end of a new connection, and then the server's.
+pub fn establish(
+  edit client: Table,
+  edit server: Table,
+  port: u16 = 5000,
+) -> (Connection, Connection) {
+  (connection, confirm) = begin(edit client, edit server, port)
+  _ = client.receive(answer(edit server, confirm))
+  (connection, accepted(edit server))
+}

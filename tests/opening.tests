@@ -1,0 +1,120 @@
+import conntable { Counts, Endpoint, Output, Packet }
+import ./helpers {
+  accepted, answer, begin, client_end, establish, new_server, new_table, sent, server_end,
+}
+
+test "a handshake is open, offer, confirm and ack" {
+  var client = new_table(1), server = new_server()
+  (ours, open) = client.connect(5000, server_end)
+  offer = answer(edit server, open)
+  expect server.counts().half_open == 1 and server.accept() is none
+  confirm = answer(edit client, offer)
+  ack = answer(edit server, confirm)
+  expect [open.kind, offer.kind, confirm.kind, ack.kind] == [:open, :offer, :confirm, :ack]
+  expect client.receive(ack) == Output { event: :connected(ours) }
+
+  theirs = accepted(edit server)
+  expect theirs.peer() == client_end and theirs.local_port() == 80
+  expect client.state(ours) == :established and server.state(theirs) == :established
+  expect server.counts().half_open == 0
+}
+
+test "a repeated handshake is handed over once" {
+  var client = new_table(1), server = new_server()
+  (_, open) = client.connect(5000, server_end)
+  offer = answer(edit server, open)
+  expect answer(edit server, open) == offer
+  confirm = answer(edit client, offer)
+  ack = answer(edit server, confirm)
+  _ = client.receive(ack)
+  _ = accepted(edit server)
+
+  _ = server.receive(open)
+  expect answer(edit server, confirm) == ack and server.accept() is none
+  expect client.receive(offer) == Output {} and client.receive(ack) == Output {}
+}
+
+test "only a port that's listening takes connections" (port: u16, other: u16) {
+  var client = new_table(1), server = new_table(2)
+  server.listen(port)
+  expect server.is_listening(other) == (other == port)
+  server.stop_listening(port)
+  (ours, open) = client.connect(5000, Endpoint { host: 2, port })
+  expect client.receive(answer(edit server, open)) == Output { event: :ended(ours, :refused) }
+  expect client.state(ours) is none and server.counts().half_open == 0
+}
+
+test "a packet for another host is ignored" {
+  var client = new_table(1), server = new_server()
+  (_, open) = client.connect(5000, Endpoint { host: 3, port: 80 })
+  expect server.receive(open) == Output {}
+}
+
+test "a confirm that guesses the tag opens nothing" {
+  var client = new_table(1), server = new_server()
+  (_, confirm) = begin(edit client, edit server)
+  _ = server.receive(Packet { ..confirm, to_tag: confirm.to_tag +% 2 })
+  expect server.accept() is none and answer(edit server, confirm).kind == :ack
+}
+
+test "connections are accepted in order, and a full queue holds the next one back" {
+  var client = new_table(1), server = new_server()
+  for port in u16(1)..=2 { _ = server.receive(begin(edit client, edit server, port).1) }
+  (_, third) = begin(edit client, edit server, 3)
+  expect server.receive(third) == Output {}
+  expect accepted(edit server).peer().port == 1
+  expect answer(edit server, third).kind == :ack
+  expect accepted(edit server).peer().port == 2 and accepted(edit server).peer().port == 3
+}
+
+test "a full table takes no more connections, from either side" {
+  var client = new_table(1), other = new_table(3), server = new_server()
+  for port in u16(1)..=4 { _ = establish(edit client, edit server, port) }
+  expect client.connect(4, server_end) fails :in_use
+  expect client.connect(5, server_end) fails :full
+  expect server.receive(begin(edit other, edit server).1) == Output {}
+}
+
+test "a flood pushes out only the oldest half-open connections" {
+  var client = new_table(1), server = new_server()
+  (_, theirs) = establish(edit client, edit server)
+  _ = server.receive(begin(edit client, edit server, 5001).1)
+  (_, open) = client.connect(5002, server_end)
+  for host in u32(100)..200 {
+    _ = server.receive(Packet { ..open, from: Endpoint { host, port: 1 } })
+  }
+
+  confirm = answer(edit client, answer(edit server, open))
+  for host in u32(200)..203 {
+    _ = server.receive(Packet { ..open, from: Endpoint { host, port: 1 } })
+  }
+
+  expect answer(edit server, confirm).kind == :ack and server.state(theirs) == :established
+  expect server.counts().awaiting_accept == 2 and server.counts().half_open == 3
+}
+
+test "opens that cross make one connection, in whatever order packets arrive" (picks: [u8; 12]) {
+  var tables = [new_table(1), new_server()]
+  (left, left_open) = tables[0].connect(5000, server_end)
+  (right, right_open) = tables[1].connect(80, client_end)
+  var in_flight: List<Packet> = [left_open, right_open], connected = [0, 0]
+  for pick in picks {
+    if in_flight.is_empty() { break }
+    packet = in_flight.remove(Int(pick) % in_flight.size)
+    output = tables[packet.to.host - 1].receive(packet)
+    if output.send is some(reply) { in_flight.push(reply) }
+    if output.event is some(:connected(_)) { connected[packet.to.host - 1] += 1 }
+  }
+
+  expect in_flight.is_empty() and connected == [1, 1] and tables[1].accept() is none
+  expect tables[0].state(left) == :established and tables[1].state(right) == :established
+}
+
+test "connecting to a peer that's halfway in joins its handshake" {
+  var client = new_table(1), server = new_server()
+  (ours, confirm) = begin(edit client, edit server)
+  (theirs, _) = server.connect(80, client_end)
+  output = server.receive(confirm)
+  expect output.event == :connected(theirs) and server.accept() is none
+  expect client.receive(sent(output)).event == :connected(ours)
+}
