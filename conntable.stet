@@ -39,13 +39,14 @@ pub type Event = connected(Connection) | ended(Connection, Ending)
 
 pub data Output { send: Packet? = none, event: Event? = none }
 
-pub type ConnectError = in_use | full
+pub type ConnectError = in_use | quiet | full
 
 ConnectError is Shown {
   fn text(self) -> Text {
     match self {
       :in_use => "there's already a connection between those ports"
-      :full => "the table already has max_connections connections"
+      :quiet => "the last connection between those ports is still in its quiet period"
+      :full => "the table has reached max_connections or max_quiet"
     }
   }
 }
@@ -54,23 +55,27 @@ ConnectError is Shown {
 pub unique type Table {
   pub readonly host: u32,
   pub readonly settings: Settings,
+  pub readonly now: Duration = 0s,
   tags: TagSource,
   listening: List<u64>,  // One bit for each port.
   links: FlowMap<Link>,  // Its queue is the acceptance queue.
   half_open: TinyRecords,
+  quiet: TinyRecords,  // It has extra room for every link, so that ending one can't fail.
 }
 
 // Takes all the memory that the table will ever use. The secret should be random, since whoever
 // knows it can forge packets.
 pub fn Table.new(host: u32, secret: [u8; 16], settings: Settings) -> Table {
   seed = tags.hash_seed(secret)
+  period = settings.quiet_period()
   Table {
     host,
     settings,
     tags: TagSource(secret),
     listening: List.filled(65_536 / 64, u64(0)),
     links: FlowMap.new(settings.max_connections, seed, Link.opening(no_tag)),
-    half_open: TinyRecords(settings.max_half_open, settings.quiet_period(), seed),
+    half_open: TinyRecords(settings.max_half_open, period, seed),
+    quiet: TinyRecords(settings.max_quiet + settings.max_connections, period, seed),
   }
 }
 
@@ -91,7 +96,8 @@ pub fn Table.connect(edit self, local_port: u16, peer: Endpoint) -> (Connection,
     fails ConnectError {
   flow = Flow { peer_host: peer.host, peer_port: peer.port, local_port }
   if @links.find(flow) is not none { fail ConnectError.in_use }
-  if @links.is_full() { fail ConnectError.full }
+  if @quiet.find(flow) is not none { fail ConnectError.quiet }
+  if not @has_room() { fail ConnectError.full }
 
   // If the peer has opened too, it may have taken up our offer, so that has to remain our tag.
   tag = @take_half_open(flow) else @tags.issue(flow)
@@ -107,19 +113,34 @@ pub fn Table.accept(edit self) -> Connection? {
   @connection_at(slot)
 }
 
+// Ends a connection at once, with no event. Returns a reset to send, if there's a peer to tell.
+pub fn Table.abort(edit self, connection: Connection) -> Packet? {
+  @abandon(try @slot_of(connection))
+}
+
 // Returns none once the connection has ended.
 pub fn Table.state(self, connection: Connection) -> State? {
   @links.at(try @slot_of(connection)).state
 }
 
-pub data Counts { connections: Size, awaiting_accept: Size, half_open: Size }
+pub data Counts { connections: Size, awaiting_accept: Size, half_open: Size, quiet: Size }
 
 pub fn Table.counts(self) -> Counts {
   Counts {
     connections: @links.size,
     awaiting_accept: @links.queue_size,
     half_open: @half_open.count(),
+    quiet: @quiet.count(),
   }
+}
+
+// Sets the clock to the time since the table was made. Other calls take it to be that time.
+pub fn Table.tick(edit self, now: Duration) {
+  require now >= @now
+
+  @now = now
+  @half_open.advance(now)
+  @quiet.advance(now)
 }
 
 // Takes a packet from the wire. Any packet is allowed, however old, repeated or forged.
@@ -132,10 +153,20 @@ pub fn Table.receive(edit self, incoming: Packet) -> Output {
     return Output { send: @answer_stranger(slot, incoming) }
   }
 
+  if @quiet.find(flow) is not none { return Output { send: reset_for(incoming) } }
+
   match incoming.kind {
     :open => Output { send: @answer_open(flow, incoming) }
     :confirm => Output { send: @answer_confirm(flow, incoming) }
-    else => Output {}
+    else => Output { send: reset_for(incoming) }
+  }
+}
+
+// Answers a packet for a connection that we don't have, if its sender believes that we do.
+fn reset_for(incoming: Packet) -> Packet? {
+  match incoming.kind {
+    :confirm | :ack | :probe | :close | :close_ack | :data | :receipt => incoming.reply(:reset)
+    :open | :offer | :refuse | :reset => none
   }
 }
 
@@ -156,14 +187,46 @@ fn Table.hear(edit self, slot: Slot, incoming: Packet) -> Output {
 
 // Carries out a link's change, and returns what the application should be told of it.
 fn Table.apply(edit self, slot: Slot, change: Change) -> Event? {
+  event = @event_for(slot, change)
+  match change {
+    :connected => {}
+
+    // The peer has already forgotten the connection, so there's nobody to stay quiet for.
+    :ended(:refused | :reset) => @release(slot)
+  }
+
+  event
+}
+
+fn Table.event_for(self, slot: Slot, change: Change) -> Event? {
+  if @links.at(slot).is_queued { return none }
+
   connection = @connection_at(slot)
   match change {
     :connected => :connected(connection)
-    :ended(ending) => {
-      @links.remove(slot)
-      :ended(connection, ending)
-    }
+    :ended(ending) => :ended(connection, ending)
   }
+}
+
+// Ends a link without its peer's agreement, and returns the reset that says so.
+fn Table.abandon(edit self, slot: Slot) -> Packet? {
+  var reset: Packet? = none
+  if @links.at(slot).has_peer() {
+    reset = @packet_from(slot, :reset)
+    @quiet.add(@links.flow_at(slot), no_tag)
+  }
+
+  @release(slot)
+  reset
+}
+
+fn Table.release(edit self, slot: Slot) {
+  if @links.at(slot).is_queued { @links.dequeue(slot) }
+  @links.remove(slot)
+}
+
+fn Table.has_room(self) -> Bool {
+  not @links.is_full() and @quiet.count() < @settings.max_quiet
 }
 
 // Answers a packet that has a link's endpoints, but isn't meant for it.
@@ -172,7 +235,7 @@ fn Table.answer_stranger(self, slot: Slot, incoming: Packet) -> Packet? {
     return offer(incoming, @links.at(slot).tag)  // Both ends have opened at once.
   }
 
-  none
+  reset_for(incoming)
 }
 
 // A half-open record keeps nothing from an open, so an old open can't disturb a new handshake.
@@ -194,11 +257,15 @@ fn Table.answer_open(edit self, flow: Flow, open: Packet) -> Packet? {
 fn offer(open: Packet, tag: Tag) -> Packet { Packet { ..open.reply(:offer), from_tag: tag } }
 
 fn Table.answer_confirm(edit self, flow: Flow, confirm: Packet) -> Packet? {
-  slot = try @half_open.find(flow)
-  if @half_open.tag_at(slot) != confirm.to_tag or not @is_listening(flow.local_port) { return none }
+  slot = @half_open.find(flow) else return confirm.reply(:reset)
+  if @half_open.tag_at(slot) != confirm.to_tag { return confirm.reply(:reset) }
+  if not @is_listening(flow.local_port) {
+    @half_open.remove(slot)
+    return confirm.reply(:reset)
+  }
 
   // The peer will confirm again, and there may be room by then.
-  if @links.queue_size >= @settings.backlog or @links.is_full() { return none }
+  if @links.queue_size >= @settings.backlog or not @has_room() { return none }
 
   @half_open.remove(slot)
   @links.enqueue(@links.add(flow, Link.queued(confirm.to_tag, confirm.from_tag)))

@@ -11,7 +11,7 @@ pub type State =
   | confirming  // We've taken up an offer.
   | established
 
-pub type Ending = refused
+pub type Ending = refused | reset
 
 pub type Change = connected | ended(Ending)
 
@@ -46,6 +46,10 @@ pub fn Link.hear(edit self, packet: Packet) -> Reaction {
 
   if not @has_peer() { return @hear_first_answer(packet) }
   if packet.kind is :offer { return Reaction {} }
+
+  // A handshake that's reset doesn't start again by itself. The ack may have been lost, and the
+  // peer's application would then be handed this connection twice.
+  if packet.kind is :reset { return Reaction { change: :ended(:reset) } }
 
   // The peer sends nothing else until it has the connection, so any of it can stand for an ack.
   change: Change? = if @state is :confirming { :connected } else { none }

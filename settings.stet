@@ -21,6 +21,9 @@ pub data Settings {
 
   // Handshakes that peers have begun. One more than this pushes out the oldest.
   max_half_open: Capacity = 100_000,
+
+  // Connections in their quiet period. That's never cut short, so new connections wait instead.
+  max_quiet: Capacity = 100_000,
 }
   where 0s < max_packet_lifetime,
     0s < timeout,

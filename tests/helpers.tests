@@ -46,3 +46,5 @@ pub fn establish(
   _ = client.receive(answer(edit server, confirm))
   (connection, accepted(edit server))
 }
+
+pub fn pass(edit table: Table, time: Duration) { table.tick(table.now + time) }
