@@ -9,6 +9,7 @@ import ./link { Change, Link }
 import ./packet { Tag, no_tag }
 import ./settings
 import ./tags { TagSource }
+import ./timers { Timers }
 import ./tiny { TinyRecords }
 
 pub type Capacity = settings.Capacity
@@ -59,6 +60,7 @@ pub unique type Table {
   tags: TagSource,
   listening: List<u64>,  // One bit for each port.
   links: FlowMap<Link>,  // Its queue is the acceptance queue.
+  timers: Timers,        // One for each link, due no later than the link is.
   half_open: TinyRecords,
   quiet: TinyRecords,  // It has extra room for every link, so that ending one can't fail.
 }
@@ -73,7 +75,8 @@ pub fn Table.new(host: u32, secret: [u8; 16], settings: Settings) -> Table {
     settings,
     tags: TagSource(secret),
     listening: List.filled(65_536 / 64, u64(0)),
-    links: FlowMap.new(settings.max_connections, seed, Link.opening(no_tag)),
+    links: FlowMap.new(settings.max_connections, seed, Link.opening(no_tag, 0s, settings)),
+    timers: Timers(settings.max_connections),
     half_open: TinyRecords(settings.max_half_open, period, seed),
     quiet: TinyRecords(settings.max_quiet + settings.max_connections, period, seed),
   }
@@ -101,7 +104,7 @@ pub fn Table.connect(edit self, local_port: u16, peer: Endpoint) -> (Connection,
 
   // If the peer has opened too, it may have taken up our offer, so that has to remain our tag.
   tag = @take_half_open(flow) else @tags.issue(flow)
-  slot = @links.add(flow, Link.opening(tag))
+  slot = @add_link(flow, Link.opening(tag, @now, @settings))
   (@connection_at(slot), @packet_from(slot, :open))
 }
 
@@ -135,6 +138,7 @@ pub fn Table.counts(self) -> Counts {
 }
 
 // Sets the clock to the time since the table was made. Other calls take it to be that time.
+// Follow this with `next_due`, until that returns none.
 pub fn Table.tick(edit self, now: Duration) {
   require now >= @now
 
@@ -142,6 +146,29 @@ pub fn Table.tick(edit self, now: Duration) {
   @half_open.advance(now)
   @quiet.advance(now)
 }
+
+// Returns the next retry, probe or timeout that the clock has reached.
+pub fn Table.next_due(edit self) -> Output? {
+  while @timers.earliest() is some(timer) and timer.due <= @now {
+    slot = timer.slot
+    alarm = @links.at(slot).ring(@now, @settings)
+    @timers.move(slot, @links.at(slot).due)
+    match alarm {
+      :nothing => {}
+      :send(kind) => return Output { send: @packet_from(slot, kind) }
+      :give_up => {
+        event = @event_for(slot, :ended(:timed_out))
+        return Output { send: @abandon(slot), event }
+      }
+    }
+  }
+
+  none
+}
+
+// Returns a time before which `next_due` has nothing to return, for an event loop to sleep until.
+// Any other call may bring it forward.
+pub fn Table.next_deadline(self) -> Duration? { @timers.earliest()?.due }
 
 // Takes a packet from the wire. Any packet is allowed, however old, repeated or forged.
 pub fn Table.receive(edit self, incoming: Packet) -> Output {
@@ -179,23 +206,20 @@ fn flow_of(incoming: Packet) -> Flow {
 }
 
 fn Table.hear(edit self, slot: Slot, incoming: Packet) -> Output {
-  reaction = @links.at(slot).hear(incoming)
+  was_due = @links.at(slot).due
+  reaction = @links.at(slot).hear(incoming, @now, @settings)
+
+  // Most packets only put the keepalive off. The timer is left to ring early, which is far cheaper
+  // than moving it for each of them.
+  if @links.at(slot).due < was_due { @timers.move(slot, @links.at(slot).due) }
+
   send = reaction.reply.map(kind => incoming.reply(kind))
   change = reaction.change else return Output { send }
-  Output { send, event: @apply(slot, change) }
-}
-
-// Carries out a link's change, and returns what the application should be told of it.
-fn Table.apply(edit self, slot: Slot, change: Change) -> Event? {
   event = @event_for(slot, change)
-  match change {
-    :connected => {}
 
-    // The peer has already forgotten the connection, so there's nobody to stay quiet for.
-    :ended(:refused | :reset) => @release(slot)
-  }
-
-  event
+  // After a refusal or a reset the peer has nothing left, so there's nobody to stay quiet for.
+  if change is :ended(_) { @release(slot) }
+  Output { send, event }
 }
 
 fn Table.event_for(self, slot: Slot, change: Change) -> Event? {
@@ -220,8 +244,15 @@ fn Table.abandon(edit self, slot: Slot) -> Packet? {
   reset
 }
 
+fn Table.add_link(edit self, flow: Flow, added: Link) -> Slot {
+  slot = @links.add(flow, added)
+  @timers.add(slot, added.due)
+  slot
+}
+
 fn Table.release(edit self, slot: Slot) {
   if @links.at(slot).is_queued { @links.dequeue(slot) }
+  @timers.remove(slot)
   @links.remove(slot)
 }
 
@@ -268,7 +299,7 @@ fn Table.answer_confirm(edit self, flow: Flow, confirm: Packet) -> Packet? {
   if @links.queue_size >= @settings.backlog or not @has_room() { return none }
 
   @half_open.remove(slot)
-  @links.enqueue(@links.add(flow, Link.queued(confirm.to_tag, confirm.from_tag)))
+  @links.enqueue(@add_link(flow, Link.queued(confirm.to_tag, confirm.from_tag, @now, @settings)))
   confirm.reply(:ack)
 }
 

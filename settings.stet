@@ -13,6 +13,12 @@ pub data Settings {
   // How long a handshake, a close or a probe may go unanswered.
   timeout: Duration = 10s,
 
+  // The wait before the first retry. It doubles with each one, up to eight times this.
+  first_retry: Duration = 200ms,
+
+  // How long a peer may be silent before it's probed.
+  keepalive: Duration = 30s,
+
   // Connections with a full record: those that we're opening, and those that are established.
   max_connections: Capacity = 10_000,
 
@@ -27,6 +33,8 @@ pub data Settings {
 }
   where 0s < max_packet_lifetime,
     0s < timeout,
+    0s < first_retry,
+    0s < keepalive,
     timeout + 2 * max_packet_lifetime <= tiny.longest_lifetime
 
 // How long an end can go on hearing of a connection after it last sent a packet. That packet takes

@@ -48,3 +48,16 @@ pub fn establish(
 }
 
 pub fn pass(edit table: Table, time: Duration) { table.tick(table.now + time) }
+
+// Runs the timers for a while with nobody answering. Returns what they did, and how far in.
+pub fn run_alone(edit table: Table, time: Duration) -> List<(Duration, Output)> {
+  start = table.now
+  var outputs = List<(Duration, Output)>()
+  while table.next_deadline() is some(deadline) and deadline <= start + time {
+    table.tick(max(deadline, table.now))
+    while table.next_due() is some(output) { outputs.push((table.now - start, output)) }
+  }
+
+  table.tick(start + time)
+  outputs
+}

@@ -1,0 +1,68 @@
+import conntable { Output, Settings }
+import ./helpers {
+  answer, begin, establish, new_server, new_table, pass, run_alone, sent, server_end, small,
+}
+
+test "an open is retried ever more slowly, and then times out" {
+  var client = new_table(1)
+  (ours, open) = client.connect(5000, server_end)
+  outputs = run_alone(edit client, 1h)
+  expect outputs.map(timed => timed.0.ms())
+    == [200, 600, 1400, 3000, 4600, 6200, 7800, 9400, 10_000]
+  expect outputs[..8].all(timed => timed.1 == Output { send: open })
+  expect outputs[8].1 == Output { event: :ended(ours, :timed_out) }
+  expect client.next_deadline() is none
+}
+
+test "a late offer is confirmed promptly, but only until the open's deadline" {
+  var client = new_table(1), server = new_server()
+  (ours, open) = client.connect(5000, server_end)
+  _ = run_alone(edit client, 9500ms)
+  confirm = answer(edit client, answer(edit server, open))
+  outputs = run_alone(edit client, 1s)
+  expect outputs.size == 2 and outputs[0] == (200ms, Output { send: confirm })
+  expect outputs[1].0 == 500ms and outputs[1].1.event == :ended(ours, :timed_out)
+  expect sent(outputs[1].1).kind == :reset and client.counts().quiet == 1
+}
+
+test "a half-open connection sends nothing by itself" {
+  var client = new_table(1), server = new_server()
+  _ = begin(edit client, edit server)
+  expect run_alone(edit server, 1h) == [] and server.counts().half_open == 0
+}
+
+test "an idle connection lasts as long as its probes are answered" {
+  var client = new_table(1), server = new_server()
+  (ours, theirs) = establish(edit client, edit server)
+  for _ in 0..5 {
+    outputs = run_alone(edit client, 30s)
+    expect outputs.size == 1 and outputs[0].0 == 30s and sent(outputs[0].1).kind == :probe
+    _ = client.receive(answer(edit server, sent(outputs[0].1)))
+  }
+
+  outputs = run_alone(edit client, 1h)
+  (at, last) = outputs.last() else panic("it should have probed")
+  expect at == 40s and last.event == :ended(ours, :timed_out)
+  expect server.receive(sent(last)).event == :ended(theirs, :reset)
+}
+
+test "a clock that jumps far ahead probes before it gives up" {
+  var client = new_table(1), server = new_server()
+  (ours, _) = establish(edit client, edit server)
+  pass(edit client, 100 * 365 * 24h)
+  expect client.next_due()?.send?.kind == :probe and client.next_due() is none
+  expect client.state(ours) == :established
+}
+
+test "a keepalive that's shorter than a retry still comes on time" {
+  var client = new_table(1, Settings { ..small, keepalive: 50ms }), server = new_server()
+  _ = establish(edit client, edit server)
+  expect run_alone(edit client, 100ms).map(timed => timed.0) == [50ms]
+}
+
+test "a connection that times out in the queue is dropped without an event" {
+  var client = new_table(1), server = new_server()
+  _ = server.receive(begin(edit client, edit server).1)
+  expect run_alone(edit server, 40s).all(timed => timed.1.event is none)
+  expect server.accept() is none and server.counts().quiet == 1
+}
