@@ -40,11 +40,12 @@ pub type Event = connected(Connection) | ended(Connection, Ending)
 
 pub data Output { send: Packet? = none, event: Event? = none }
 
-pub type ConnectError = in_use | quiet | full
+pub type ConnectError = starting | in_use | quiet | full
 
 ConnectError is Shown {
   fn text(self) -> Text {
     match self {
+      :starting => "the table is new, and is waiting for packets from before a reboot to die out"
       :in_use => "there's already a connection between those ports"
       :quiet => "the last connection between those ports is still in its quiet period"
       :full => "the table has reached max_connections or max_quiet"
@@ -82,6 +83,10 @@ pub fn Table.new(host: u32, secret: [u8; 16], settings: Settings) -> Table {
   }
 }
 
+// A new table can't know which tags it used before a reboot, so it treats every flow as recently
+// closed. It begins no connection until one quiet period has passed.
+pub fn Table.is_ready(self) -> Bool { @now >= @settings.quiet_period() }
+
 pub fn Table.listen(edit self, port: u16) { @listening[port / 64] |= u64(1) << (port % 64) }
 
 // Connections that are already waiting for `accept` stay.
@@ -98,6 +103,7 @@ pub fn Table.is_listening(self, port: u16) -> Bool {
 pub fn Table.connect(edit self, local_port: u16, peer: Endpoint) -> (Connection, Packet)
     fails ConnectError {
   flow = Flow { peer_host: peer.host, peer_port: peer.port, local_port }
+  if not @is_ready() { fail ConnectError.starting }
   if @links.find(flow) is not none { fail ConnectError.in_use }
   if @quiet.find(flow) is not none { fail ConnectError.quiet }
   if not @has_room() { fail ConnectError.full }
@@ -180,7 +186,9 @@ pub fn Table.receive(edit self, incoming: Packet) -> Output {
     return Output { send: @answer_stranger(slot, incoming) }
   }
 
-  if @quiet.find(flow) is not none { return Output { send: reset_for(incoming) } }
+  if not @is_ready() or @quiet.find(flow) is not none {
+    return Output { send: reset_for(incoming) }
+  }
 
   match incoming.kind {
     :open => Output { send: @answer_open(flow, incoming) }
@@ -262,11 +270,14 @@ fn Table.has_room(self) -> Bool {
 
 // Answers a packet that has a link's endpoints, but isn't meant for it.
 fn Table.answer_stranger(self, slot: Slot, incoming: Packet) -> Packet? {
-  if incoming.kind is :open and not @links.at(slot).has_peer() {
-    return offer(incoming, @links.at(slot).tag)  // Both ends have opened at once.
-  }
+  if incoming.kind is not :open { return reset_for(incoming) }
 
-  reset_for(incoming)
+  // Both ends have opened at once.
+  if not @links.at(slot).has_peer() { return offer(incoming, @links.at(slot).tag) }
+
+  // The peer may have rebooted, or the open may be old or forged. So ask, and change nothing. If
+  // the peer has forgotten us it'll answer with a reset, and its next open will get through.
+  if @links.at(slot).state is :confirming { none } else { @packet_from(slot, :probe) }
 }
 
 // A half-open record keeps nothing from an open, so an old open can't disturb a new handshake.

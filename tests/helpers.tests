@@ -13,8 +13,14 @@ pub const small = Settings {
 }
 
 // Every boot has the same secret, so a host that reboots issues the same tags again.
-pub fn new_table(host: u32, settings: Settings = small) -> Table {
+pub fn boot(host: u32, settings: Settings = small) -> Table {
   Table(host, [u8.wrap(host); 16], settings)
+}
+
+pub fn new_table(host: u32, settings: Settings = small) -> Table {
+  var table = boot(host, settings)
+  table.tick(settings.quiet_period())
+  table
 }
 
 pub fn new_server(settings: Settings = small) -> Table {
