@@ -36,7 +36,7 @@ pub fn Connection.peer(self) -> Endpoint {
 pub fn Connection.local_port(self) -> u16 { @flow.local_port }
 
 // Events are only about connections that came from `connect` or `accept`.
-pub type Event = connected(Connection) | ended(Connection, Ending)
+pub type Event = connected(Connection) | peer_closed(Connection) | ended(Connection, Ending)
 
 pub data Output { send: Packet? = none, event: Event? = none }
 
@@ -49,6 +49,18 @@ ConnectError is Shown {
       :in_use => "there's already a connection between those ports"
       :quiet => "the last connection between those ports is still in its quiet period"
       :full => "the table has reached max_connections or max_quiet"
+    }
+  }
+}
+
+pub type UseError = connecting | already_closed | ended
+
+UseError is Shown {
+  fn text(self) -> Text {
+    match self {
+      :connecting => "the connection's handshake hasn't finished"
+      :already_closed => "our direction of the connection has been closed"
+      :ended => "the connection has ended"
     }
   }
 }
@@ -118,8 +130,17 @@ pub fn Table.connect(edit self, local_port: u16, peer: Endpoint) -> (Connection,
 pub fn Table.accept(edit self) -> Connection? {
   slot = try @links.first_queued()
   @links.dequeue(slot)
-  @links.at(slot).is_queued = false
+  if @links.at(slot).accept() { @timers.bring_forward(slot, @now) }
   @connection_at(slot)
+}
+
+// Closes our direction, and returns the packet to send. The peer's stays open until it closes too.
+// A close can overtake data, so wait until the peer has acknowledged all of yours.
+pub fn Table.close(edit self, connection: Connection) -> Packet fails UseError {
+  slot = @sending_slot(connection)
+  @links.at(slot).close(@now, @settings)
+  @timers.bring_forward(slot, @links.at(slot).due)
+  @packet_from(slot, :close)
 }
 
 // Ends a connection at once, with no event. Returns a reset to send, if there's a peer to tell.
@@ -153,7 +174,7 @@ pub fn Table.tick(edit self, now: Duration) {
   @quiet.advance(now)
 }
 
-// Returns the next retry, probe or timeout that the clock has reached.
+// Returns the next retry, probe, timeout or event that the clock has reached.
 pub fn Table.next_due(edit self) -> Output? {
   while @timers.earliest() is some(timer) and timer.due <= @now {
     slot = timer.slot
@@ -161,6 +182,7 @@ pub fn Table.next_due(edit self) -> Output? {
     @timers.move(slot, @links.at(slot).due)
     match alarm {
       :nothing => {}
+      :report_peer_closed => return Output { event: @event_for(slot, :peer_closed) }
       :send(kind) => return Output { send: @packet_from(slot, kind) }
       :give_up => {
         event = @event_for(slot, :ended(:timed_out))
@@ -186,15 +208,24 @@ pub fn Table.receive(edit self, incoming: Packet) -> Output {
     return Output { send: @answer_stranger(slot, incoming) }
   }
 
-  if not @is_ready() or @quiet.find(flow) is not none {
-    return Output { send: reset_for(incoming) }
+  if @quiet.find(flow) is some(slot) {
+    return Output { send: answer_quietly(@quiet.tag_at(slot), incoming) }
   }
+
+  if not @is_ready() { return Output { send: reset_for(incoming) } }
 
   match incoming.kind {
     :open => Output { send: @answer_open(flow, incoming) }
     :confirm => Output { send: @answer_confirm(flow, incoming) }
     else => Output { send: reset_for(incoming) }
   }
+}
+
+// A quiet record keeps its tag only if the connection closed cleanly. The peer may then still be
+// waiting for a close_ack, and a reset would spoil its ending.
+fn answer_quietly(tag: Tag, incoming: Packet) -> Packet? {
+  if tag == no_tag or incoming.to_tag != tag { return reset_for(incoming) }
+  if incoming.kind is :close { incoming.reply(:close_ack) } else { none }
 }
 
 // Answers a packet for a connection that we don't have, if its sender believes that we do.
@@ -219,13 +250,14 @@ fn Table.hear(edit self, slot: Slot, incoming: Packet) -> Output {
 
   // Most packets only put the keepalive off. The timer is left to ring early, which is far cheaper
   // than moving it for each of them.
-  if @links.at(slot).due < was_due { @timers.move(slot, @links.at(slot).due) }
+  if @links.at(slot).due < was_due { @timers.bring_forward(slot, @links.at(slot).due) }
 
   send = reaction.reply.map(kind => incoming.reply(kind))
   change = reaction.change else return Output { send }
   event = @event_for(slot, change)
 
   // After a refusal or a reset the peer has nothing left, so there's nobody to stay quiet for.
+  if change is :ended(:closed) { @quiet.add(@links.flow_at(slot), @links.at(slot).tag) }
   if change is :ended(_) { @release(slot) }
   Output { send, event }
 }
@@ -236,6 +268,7 @@ fn Table.event_for(self, slot: Slot, change: Change) -> Event? {
   connection = @connection_at(slot)
   match change {
     :connected => :connected(connection)
+    :peer_closed => :peer_closed(connection)
     :ended(ending) => :ended(connection, ending)
   }
 }
@@ -324,6 +357,18 @@ fn Table.take_half_open(edit self, flow: Flow) -> Tag? {
 fn Table.slot_of(self, connection: Connection) -> Slot? {
   slot = try @links.find(connection.flow)
   if @links.at(slot).tag == connection.tag { slot } else { none }
+}
+
+fn Table.connected_slot(self, connection: Connection) -> Slot {
+  slot = @slot_of(connection) else fail UseError.ended
+  if @links.at(slot).state is :opening | :confirming { fail UseError.connecting }
+  slot
+}
+
+fn Table.sending_slot(self, connection: Connection) -> Slot {
+  slot = @connected_slot(connection)
+  if not @links.at(slot).can_send() { fail UseError.already_closed }
+  slot
 }
 
 fn Table.connection_at(self, slot: Slot) -> Connection {

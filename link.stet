@@ -13,17 +13,21 @@ pub table State | asks: Kind {
   opening       | :open     // We don't have a peer yet.
   confirming    | :confirm  // We've taken up an offer.
   established   | :probe
+  closing       | :close  // We've closed our direction, and the peer hasn't acknowledged that.
+  half_closed   | :probe  // It has, and its own direction is still open.
+  peer_closed   | :probe  // Only the peer has closed.
+  finishing     | :close  // Both have closed, and the peer hasn't acknowledged ours.
 }
 
-pub type Ending = refused | reset | timed_out
+pub type Ending = closed | refused | reset | timed_out
 
-pub type Change = connected | ended(Ending)
+pub type Change = connected | peer_closed | ended(Ending)
 
 // What the table should do about a packet.
 pub data Reaction { reply: Kind? = none, change: Change? = none }
 
 // What the table should do about a link's timer.
-pub type Alarm = nothing | send(Kind) | give_up
+pub type Alarm = nothing | report_peer_closed | send(Kind) | give_up
 
 // The link has asked something, and has had no answer yet.
 type Wait { give_up_at: Duration, retry_delay: Duration }
@@ -32,7 +36,8 @@ pub type Link {
   pub readonly state: State,
   pub readonly tag: Tag,
   pub readonly peer_tag: Tag,
-  pub is_queued: Bool = false,
+  pub readonly is_queued: Bool = false,
+  is_close_unreported: Bool = false,
   pub readonly due: Duration = 0s,
   wait: Wait? = none,
 }
@@ -49,6 +54,25 @@ pub fn Link.queued(tag: Tag, peer_tag: Tag, now: Duration, settings: Settings) -
 }
 
 pub fn Link.has_peer(self) -> Bool { @state is not :opening }
+
+pub fn Link.can_send(self) -> Bool { @state is :established | :peer_closed }
+
+// Takes the link out of the acceptance queue, and returns whether its timer should ring at once.
+// That's how the application hears of a close that came while it had no connection to hear it by.
+pub fn Link.accept(edit self) -> Bool {
+  require @is_queued
+
+  @is_queued = false
+  @is_close_unreported = @state is :peer_closed
+  @is_close_unreported
+}
+
+pub fn Link.close(edit self, now: Duration, settings: Settings) {
+  require @can_send()
+
+  @state = if @state is :established { :closing } else { :finishing }
+  @begin_wait(now, settings)
+}
 
 // Whether a packet was sent to this connection, and not to another between the same endpoints.
 pub fn Link.owns(self, packet: Packet) -> Bool {
@@ -74,8 +98,9 @@ pub fn Link.hear(edit self, packet: Packet, now: Duration, settings: Settings) -
   reaction
 }
 
-// Runs the link's timer, and moves `due` past `now` unless it's time to give up.
+// Runs the link's timer, which may ring before the link is due.
 pub fn Link.ring(edit self, now: Duration, settings: Settings) -> Alarm {
+  if replace(edit @is_close_unreported, false) { return :report_peer_closed }
   if now < @due { return :nothing }
 
   if @wait is some(wait) {
@@ -106,10 +131,36 @@ fn Link.hear_peer(edit self, kind: Kind) -> Reaction {
   // peer's application would then be handed this connection twice.
   if kind is :reset { return Reaction { change: :ended(:reset) } }
 
-  // The peer sends nothing else until it has the connection, so any of it can stand for an ack.
-  change: Change? = if @state is :confirming { :connected } else { none }
-  @state = :established
-  Reaction { reply: if kind is :confirm | :probe { :ack } else { none }, change }
+  reply: Kind? = if kind is :confirm | :probe { :ack } else { none }
+
+  // The peer sends nothing else until it has the connection, so any of it can stand for an ack. A
+  // close that has overtaken the ack does no more than that, since it will be sent again.
+  if @state is :confirming {
+    @state = :established
+    return Reaction { reply, change: :connected }
+  }
+
+  match kind {
+    :close => Reaction { reply: :close_ack, change: @hear_close() }
+    :close_ack => Reaction { change: @hear_close_ack() }
+    else => Reaction { reply }
+  }
+}
+
+fn Link.hear_close(edit self) -> Change? {
+  match @state {
+    :established => @state = :peer_closed
+    :closing => @state = :finishing
+    :half_closed => return :ended(:closed)
+    else => return none
+  }
+
+  :peer_closed
+}
+
+fn Link.hear_close_ack(edit self) -> Change? {
+  if @state is :closing { @state = :half_closed }
+  if @state is :finishing { :ended(:closed) } else { none }
 }
 
 fn Link.hear_first_answer(edit self, packet: Packet) -> Reaction {

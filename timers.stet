@@ -31,6 +31,11 @@ pub fn Timers.move(edit self, slot: Slot, due: Duration) {
   @settle(@positions[slot], Timer { due, slot })
 }
 
+// Makes a slot's timer due no later than this.
+pub fn Timers.bring_forward(edit self, slot: Slot, due: Duration) {
+  if due < @heap[@positions[slot]].due { @move(slot, due) }
+}
+
 pub fn Timers.remove(edit self, slot: Slot) {
   @count -= 1
   hole = Int(@positions[slot])

@@ -8,7 +8,10 @@ test "the earliest timer is the one that a search finds" (seed: u32) {
     if not model.has(slot) {
       timers.add(slot, due)
       model[slot] = due
-    } else if rng.chance(0.6) {
+    } else if rng.chance(0.3) {
+      timers.bring_forward(slot, due)
+      model[slot] = min(model.get(slot) else due, due)
+    } else if rng.chance(0.5) {
       timers.move(slot, due)
       model[slot] = due
     } else {
