@@ -38,7 +38,8 @@ pub fn Connection.local_port(self) -> u16 { @flow.local_port }
 // Events are only about connections that came from `connect` or `accept`.
 pub type Event = connected(Connection) | peer_closed(Connection) | ended(Connection, Ending)
 
-pub data Output { send: Packet? = none, event: Event? = none }
+// `deliver_to` is set for a data or receipt packet that the transport should take, after the event.
+pub data Output { send: Packet? = none, event: Event? = none, deliver_to: Connection? = none }
 
 pub type ConnectError = starting | in_use | quiet | full
 
@@ -132,6 +133,17 @@ pub fn Table.accept(edit self) -> Connection? {
   @links.dequeue(slot)
   if @links.at(slot).accept() { @timers.bring_forward(slot, @now) }
   @connection_at(slot)
+}
+
+// Returns the packet to put in front of the transport's data.
+pub fn Table.data_header(self, connection: Connection) -> Packet fails UseError {
+  @packet_from(@sending_slot(connection), :data)
+}
+
+// Returns the packet to put in front of the transport's answer to data, such as an acknowledgment.
+// Unlike data, that can be sent after we've closed.
+pub fn Table.receipt_header(self, connection: Connection) -> Packet fails UseError {
+  @packet_from(@connected_slot(connection), :receipt)
 }
 
 // Closes our direction, and returns the packet to send. The peer's stays open until it closes too.
@@ -253,13 +265,14 @@ fn Table.hear(edit self, slot: Slot, incoming: Packet) -> Output {
   if @links.at(slot).due < was_due { @timers.bring_forward(slot, @links.at(slot).due) }
 
   send = reaction.reply.map(kind => incoming.reply(kind))
-  change = reaction.change else return Output { send }
+  deliver_to = if @links.at(slot).delivers(incoming.kind) { @connection_at(slot) } else { none }
+  change = reaction.change else return Output { send, deliver_to }
   event = @event_for(slot, change)
 
   // After a refusal or a reset the peer has nothing left, so there's nobody to stay quiet for.
   if change is :ended(:closed) { @quiet.add(@links.flow_at(slot), @links.at(slot).tag) }
   if change is :ended(_) { @release(slot) }
-  Output { send, event }
+  Output { send, event, deliver_to }
 }
 
 fn Table.event_for(self, slot: Slot, change: Change) -> Event? {

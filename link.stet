@@ -57,6 +57,13 @@ pub fn Link.has_peer(self) -> Bool { @state is not :opening }
 
 pub fn Link.can_send(self) -> Bool { @state is :established | :peer_closed }
 
+// Whether a packet that the link owns should go on to the transport. Nothing does before the
+// application has the connection, and no data does after the peer has closed.
+pub fn Link.delivers(self, kind: Kind) -> Bool {
+  if @is_queued { return false }
+  kind is :receipt or (kind is :data and @state is not :peer_closed | :finishing)
+}
+
 // Takes the link out of the acceptance queue, and returns whether its timer should ring at once.
 // That's how the application hears of a close that came while it had no connection to hear it by.
 pub fn Link.accept(edit self) -> Bool {
