@@ -10,14 +10,19 @@ import ./helpers { boot }
 const step = 10ms
 const port: u16 = 7
 
-const settings = Settings {
-  max_packet_lifetime: 100ms,
-  timeout: 300ms,
-  first_retry: 30ms,
-  keepalive: 200ms,
-  max_connections: 1,
-  max_half_open: 2,
-  max_quiet: 1,
+const lifetime = 100ms
+
+// With the longer keepalive, a connection can outlast its peer's reboot without noticing it.
+fn draw_settings(edit rng: random.Rng) -> Settings {
+  Settings {
+    max_packet_lifetime: lifetime,
+    timeout: if rng.chance(0.5) { 60ms } else { 600ms },
+    first_retry: 20ms,
+    keepalive: if rng.chance(0.3) { 200ms } else { 3s },
+    max_connections: 1,
+    max_half_open: 2,
+    max_quiet: 1,
+  }
 }
 
 type EndId = Int
@@ -47,7 +52,7 @@ type World {
 // How often each host does each thing, as a chance per step.
 type Habits { connect: F64, accept: F64, close: F64, abort: F64, reboot: F64, flood: F64 }
 
-fn listening_table(side: Int) -> Table {
+fn listening_table(side: Int, settings: Settings) -> Table {
   var table = boot(u32(side), settings)
   table.listen(port)
   table
@@ -57,13 +62,17 @@ fn World.new(seed: Int) -> World {
   var rng = random.new(seed)
   conditions = Conditions {
     delay: step,
-    max_delay: settings.max_packet_lifetime,
+    max_delay: lifetime,
     straggler_chance: rng.float(),
     loss_chance: 0.7 * rng.float(),
     repeat_chance: rng.float(),
   }
 
-  hosts = [Host { table: listening_table(0) }, Host { table: listening_table(1) }]
+  settings = draw_settings(edit rng)
+  hosts = [
+    Host { table: listening_table(0, settings) },
+    Host { table: listening_table(1, settings) },
+  ]
   World { rng, wire: Wire<Marked>.new(conditions, seed), hosts }
 }
 
@@ -152,8 +161,10 @@ fn World.judge_event(edit self, side: Int, event: Event) {
 
 fn World.act(edit self, side: Int, habits: Habits) {
   peer = Endpoint { host: u32(1 - side), port }
-  if @rng.chance(habits.reboot) {
-    @hosts[side].table = listening_table(side)
+
+  // Reboots come far more often in the middle of a connection, where they can do harm.
+  if @rng.chance(if @hosts[side].end is none { habits.reboot / 30.0 } else { habits.reboot }) {
+    @hosts[side].table = listening_table(side, @hosts[side].table.settings)
     (@hosts[side].booted_at, @hosts[side].first_fresh_serial) = (@now, @packets_sent)
     @observe(side)
   }
@@ -213,7 +224,7 @@ fn World.draw_habits(edit self) -> Habits {
     accept: @rate([0.05, 1.0]),
     close: @rate([0.0, 0.02, 0.3]),
     abort: @rate([0.0, 0.01, 0.1]),
-    reboot: @rate([0.0, 0.004, 0.015]),
+    reboot: @rate([0.0, 0.03, 0.3]),
     flood: @rate([0.0, 0.0, 0.3]),
   }
 }
@@ -227,7 +238,7 @@ test "the rules hold through loss, stragglers, reboots and floods" (seed: Int) {
   // Rule 7: once the wire is mended and the applications close, nothing is left behind.
   world.wire.conditions = Conditions { delay: step, max_delay: step }
   tidy = Habits { connect: 0.0, accept: 1.0, close: 1.0, abort: 0.0, reboot: 0.0, flood: 0.0 }
-  world.run(2s, [tidy, tidy])
+  world.run(6s, [tidy, tidy])
   for host in world.hosts {
     counts = host.table.counts()
     expect counts.connections == 0 and counts.half_open == 0 and counts.quiet == 0
