@@ -1,0 +1,144 @@
+// Gives the table and its plain version the same calls and packets, including ones that no real
+// peer would send, from more peers than any of the table's stores can hold.
+
+import conntable { Connection, Counts, Endpoint, Event, Kind, Output, Packet, Settings, Table }
+import random
+import ./plain { Did, News, Plain }
+
+const peers = 8
+
+const settings = Settings {
+  max_packet_lifetime: 20ms,
+  timeout: 100ms,
+  first_retry: 3ms,
+  keepalive: 50ms,
+  max_connections: 4,
+  backlog: 2,
+  max_half_open: 3,
+  max_quiet: 3,
+}
+
+type Pair {
+  table: Table,
+  model: Plain,
+  handed_over: List<Connection> = [],
+  last_tags: [u64; peers] = [0; peers],  // The latest that each peer was offered or opened with.
+}
+
+fn describe(event: Event) -> (Connection, News) {
+  match event {
+    :connected(connection) => (connection, :connected)
+    :peer_closed(connection) => (connection, :peer_closed)
+    :ended(connection, ending) => (connection, News.from_name(ending.name) else panic("same names"))
+  }
+}
+
+// Returns the peer that an output is about, if it's about any, and what it did.
+fn summarize(output: Output) -> (u32?, Did) {
+  told = output.event.map(describe)
+  connection = told.map(pair => pair.0) else output.deliver_to
+  peer = output.send?.to.host else connection.map(held => held.peer().host)
+  send = output.send.map(packet => (packet.kind, packet.from_tag, packet.to_tag))
+  (peer, Did { send, news: told.map(pair => pair.1), delivers: output.deliver_to is not none })
+}
+
+fn expect_same(output: Output, peer: u32, expected: Did) {
+  (about, did) = summarize(output)
+  expect did == expected and (about else peer) == peer
+}
+
+fn Pair.receive(edit self, peer: u32, kind: Kind, theirs: u64, ours: u64) {
+  (from, to) = (Endpoint { host: peer, port: 1 }, Endpoint { host: 99, port: 2 })
+  output = @table.receive(Packet { kind, from, to, from_tag: theirs, to_tag: ours })
+  new_tag = output.send?.from_tag else 0
+  expect_same(output, peer, @model.receive(peer, kind, theirs, ours, new_tag))
+  if output.send?.kind == :offer { @last_tags[peer] = new_tag }
+}
+
+fn Pair.hand_over(edit self, connection: Connection) {
+  expect not @handed_over.has(connection)
+  @handed_over.push(connection)
+}
+
+fn Pair.connect(edit self, peer: u32) {
+  (connection, open) = @table.connect(2, Endpoint { host: peer, port: 1 }) catch refusal {
+    expect @model.refusal(peer) == refusal
+    return
+  }
+
+  expect @model.refusal(peer) is none
+  expect_same(Output { send: open }, peer, @model.connect(peer, open.from_tag))
+  @last_tags[peer] = open.from_tag
+  @hand_over(connection)
+}
+
+fn Pair.accept(edit self) {
+  connection = @table.accept()
+  expect connection.map(held => held.peer().host) == @model.accept()
+  if connection is some(held) { @hand_over(held) }
+}
+
+fn Pair.end(edit self, peer: u32, is_abort: Bool) {
+  connection = @handed_over.last_where(held => held.peer().host == peer) else return
+  at = @model.find(peer)
+  if at is some(index) and @model.full[index].is_handed_over {
+    expect @table.state(connection) == @model.full[index].state
+    expected = if is_abort { @model.abort(index) } else { @model.close(index) }
+    send: Packet? = if is_abort {
+      @table.abort(connection)
+    } else {
+      @table.close(connection) catch _ { none }
+    }
+
+    expect_same(Output { send }, peer, expected)
+  } else {
+    expect @table.state(connection) is none and @table.abort(connection) is none
+  }
+}
+
+fn Pair.pass(edit self, time: Duration) {
+  deadline = @table.next_deadline()
+  @table.tick(@table.now + time)
+  var done = List<(u32, Did)>()
+  while @table.next_due() is some(output) {
+    expect deadline is some(earliest) and earliest <= @table.now
+    (peer, did) = summarize(output)
+    done.push((peer else panic("a timer's output is never empty"), did))
+  }
+
+  expect done.sorted_by(pair => pair.0) == @model.tick(@table.now).sorted_by(pair => pair.0)
+}
+
+fn Pair.listen(edit self, is_listening: Bool) {
+  if is_listening { @table.listen(2) } else { @table.stop_listening(2) }
+  @model.is_listening = is_listening
+}
+
+test "the table agrees with its plain version" (seed: Int, secret: [u8; 16]) {
+  set_time_limit(120s)
+
+  var rng = random.new(seed)
+  var pair = Pair { table: Table(99, secret, settings), model: Plain { settings } }
+  for _ in 0..2000 {
+    peer = u32(rng.below(peers))
+    (theirs, ours) = (u64(if rng.chance(0.9) { 5 } else { rng.below(3) }), pair.last_tags[peer])
+    match rng.below(100) {
+      0..=39 => pair.receive(peer, Kind.all[rng.below(Kind.all.size)], theirs, ours)
+      40..=44 => pair.receive(peer, Kind.all[rng.below(Kind.all.size)], theirs, u64(rng.below(2)))
+      45..=54 => pair.receive(peer, :open, theirs, 0)
+      55..=64 => pair.receive(peer, :confirm, theirs, ours)
+      65..=69 => pair.connect(peer)
+      70..=73 => pair.accept()
+      74..=85 => pair.end(peer, rng.chance(0.1))
+      86..=88 => pair.listen(rng.chance(0.9))
+      else => pair.pass(rng.below(if rng.chance(0.1) { 150 } else { 8 }) * 1ms)
+    }
+
+    expect pair.table.counts() == Counts {
+      connections: pair.model.full.size,
+      awaiting_accept: pair.model.full.count(full => not full.is_handed_over),
+      half_open: pair.model.half_open.size,
+      quiet: pair.model.quiet.size,
+    }
+  }
+}
