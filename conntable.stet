@@ -115,6 +115,8 @@ pub fn Table.is_listening(self, port: u16) -> Bool {
 // `ended` event will say how it went.
 pub fn Table.connect(edit self, local_port: u16, peer: Endpoint) -> (Connection, Packet)
     fails ConnectError {
+  claim never allocates
+
   flow = Flow { peer_host: peer.host, peer_port: peer.port, local_port }
   if not @is_ready() { fail ConnectError.starting }
   if @links.find(flow) is not none { fail ConnectError.in_use }
@@ -129,6 +131,11 @@ pub fn Table.connect(edit self, local_port: u16, peer: Endpoint) -> (Connection,
 
 // Returns the connection that has waited longest, on any port.
 pub fn Table.accept(edit self) -> Connection? {
+  claim never allocates
+  claim if result is some(accepted) {
+    (old @links).at(accepted.slot).is_queued and not @links.at(accepted.slot).is_queued
+  }
+
   slot = try @links.first_queued()
   @links.dequeue(slot)
   if @links.at(slot).accept() { @timers.bring_forward(slot, @now) }
@@ -149,6 +156,8 @@ pub fn Table.receipt_header(self, connection: Connection) -> Packet fails UseErr
 // Closes our direction, and returns the packet to send. The peer's stays open until it closes too.
 // A close can overtake data, so wait until the peer has acknowledged all of yours.
 pub fn Table.close(edit self, connection: Connection) -> Packet fails UseError {
+  claim never allocates
+
   slot = @sending_slot(connection)
   @links.at(slot).close(@now, @settings)
   @timers.bring_forward(slot, @links.at(slot).due)
@@ -157,6 +166,8 @@ pub fn Table.close(edit self, connection: Connection) -> Packet fails UseError {
 
 // Ends a connection at once, with no event. Returns a reset to send, if there's a peer to tell.
 pub fn Table.abort(edit self, connection: Connection) -> Packet? {
+  claim never allocates
+
   @abandon(try @slot_of(connection))
 }
 
@@ -181,6 +192,9 @@ pub fn Table.counts(self) -> Counts {
 pub fn Table.tick(edit self, now: Duration) {
   require now >= @now
 
+  claim never allocates
+  claim identical(@links, old @links)
+
   @now = now
   @half_open.advance(now)
   @quiet.advance(now)
@@ -188,6 +202,8 @@ pub fn Table.tick(edit self, now: Duration) {
 
 // Returns the next retry, probe, timeout or event that the clock has reached.
 pub fn Table.next_due(edit self) -> Output? {
+  claim never allocates
+
   while @timers.earliest() is some(timer) and timer.due <= @now {
     slot = timer.slot
     alarm = @links.at(slot).ring(@now, @settings)
@@ -212,6 +228,26 @@ pub fn Table.next_deadline(self) -> Duration? { @timers.earliest()?.due }
 
 // Takes a packet from the wire. Any packet is allowed, however old, repeated or forged.
 pub fn Table.receive(edit self, incoming: Packet) -> Output {
+  spec is_stranger = not (old self).was_expecting(incoming)
+
+  claim never allocates
+
+  // No open can touch a connection, and nor can any packet that lacks its tags.
+  claim if incoming.kind is :open or is_stranger {
+    identical(@links, old @links)
+      and identical(@timers, old @timers)
+      and identical(@quiet, old @quiet)
+      and result.event is none
+      and result.deliver_to is none
+  }
+
+  // What the application is told is about the connection that the packet was addressed to.
+  claim if result.deliver_to is some(connection) { connection.tag == incoming.to_tag }
+  claim if result.event
+      is some(:connected(connection) | :peer_closed(connection) | :ended(connection, _)) {
+    connection.tag == incoming.to_tag
+  }
+
   if incoming.to.host != @host { return Output {} }
 
   flow = flow_of(incoming)
@@ -230,6 +266,17 @@ pub fn Table.receive(edit self, incoming: Packet) -> Output {
     :open => Output { send: @answer_open(flow, incoming) }
     :confirm => Output { send: @answer_confirm(flow, incoming) }
     else => Output { send: reset_for(incoming) }
+  }
+}
+
+// Whether a packet has the tag that we gave its flow, and the peer's too if we've taken one.
+spec fn Table.was_expecting(self, incoming: Packet) -> Bool {
+  flow = flow_of(incoming)
+  if @links.find(flow) is some(slot) {
+    held = @links.at(slot)
+    incoming.to_tag == held.tag and (held.state is :opening or incoming.from_tag == held.peer_tag)
+  } else {
+    @half_open.find(flow) is some(slot) and incoming.to_tag == @half_open.tag_at(slot)
   }
 }
 

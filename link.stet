@@ -41,6 +41,12 @@ pub type Link {
   pub readonly due: Duration = 0s,
   wait: Wait? = none,
 }
+  // A connection keeps its tag and its first peer for life, and never goes back in the queue.
+  claim every pub method {
+    @tag == old @tag
+      and (if old @has_peer() { @has_peer() and @peer_tag == old @peer_tag })
+      and (if @is_queued { old @is_queued })
+  }
 
 pub fn Link.opening(tag: Tag, now: Duration, settings: Settings) -> Link {
   var link = Link { state: :opening, tag, peer_tag: no_tag }
@@ -90,6 +96,11 @@ pub fn Link.owns(self, packet: Packet) -> Bool {
 
 pub fn Link.hear(edit self, packet: Packet, now: Duration, settings: Settings) -> Reaction {
   require @owns(packet)
+
+  // Nothing that the peer sends closes our direction, short of a reset. And an ending is only clean
+  // once we've closed too.
+  claim if old @can_send() { @can_send() }
+  claim if old @can_send() and result.change is some(:ended(ending)) { ending is :reset }
 
   had_peer = @has_peer()
   reaction = if had_peer { @hear_peer(packet.kind) } else { @hear_first_answer(packet) }

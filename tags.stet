@@ -19,6 +19,21 @@ pub fn TagSource.issue(edit self, flow: Flow) -> Tag {
 // Tags are odd, which keeps them clear of `no_tag` and leaves 63 bits, as many as the counter has.
 fn tag_for(offset: u64, serial: u64) -> Tag { ((offset +% serial) <<% 1) | 1 }
 
+// A flow's next tag differs from an earlier one, whatever was issued between them.
+pub fn never_repeats(edit source: TagSource, flow: Flow, between: [Flow]) -> Bool {
+  claim result
+
+  earlier = source.issue(flow)
+  spec then = source
+  for other in between {
+    invariant source.secret == then.secret and source.issued >= then.issued
+
+    _ = source.issue(other)
+  }
+
+  source.issue(flow) != earlier
+}
+
 // Returns a seed for the hash tables, which gives nothing away about the tags.
 pub fn hash_seed(secret: [u8; 16]) -> [u64; 2] {
   [siphash.siphash13(secret, 0, "seed"), siphash.siphash13(secret, 1, "seed")]

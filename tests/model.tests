@@ -56,7 +56,8 @@ fn Pair.receive(edit self, peer: u32, kind: Kind, theirs: u64, ours: u64) {
 }
 
 fn Pair.hand_over(edit self, connection: Connection) {
-  expect not @handed_over.has(connection)
+  expect not @handed_over.has(connection) and connection.slot < settings.max_connections
+  expect @handed_over.all(other => other.slot != connection.slot or @table.state(other) is none)
   @handed_over.push(connection)
 }
 
