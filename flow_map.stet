@@ -3,6 +3,8 @@
 // An entry stays in one numbered slot until it's removed, and can leave the queue from any
 // position. Every operation takes constant time on average, and only `new` allocates.
 
+import ./hash_index { HashIndex }
+
 // The endpoints of a connection, without our own host, which is the same for all of them.
 pub data Flow { peer_host: u32, peer_port: u16, local_port: u16 }
 
@@ -12,16 +14,16 @@ pub fn Flow.bits(self) -> u64 {
 
 pub type Slot = u32
 
-// Ends a chain or the queue. A Slot? would be twice as large, three times in each entry.
+// Ends a list of slots. A Slot? would be twice as large, twice in each entry.
 const no_slot: Slot = 0xffff_ffff
 
-// `chain` is the next entry in the same bucket, or for a vacant entry the next vacant one.
-// `ahead` and `behind` mean something only while the entry is in the queue.
-type Entry<T: Plain> { flow: Flow, chain: Slot, ahead: Slot, behind: Slot, value: T }
+// `ahead` and `behind` are an entry's neighbors while it's in the queue. The vacant entries form a
+// list of their own, through `behind`.
+type Entry<T: Plain> { flow: Flow, ahead: Slot, behind: Slot, value: T }
 
 pub type FlowMap<T: Plain> {
   seed: [u64; 2],
-  buckets: List<Slot>,
+  index: HashIndex,
   entries: List<Entry<T>>,
   vacant: Slot,
   front: Slot = no_slot,
@@ -30,30 +32,24 @@ pub type FlowMap<T: Plain> {
   pub readonly queue_size: Size = 0,
 }
 
-// The seed has to be secret, or a peer could choose flows that all share a bucket. `blank` fills
+// The seed has to be secret, or a peer could choose flows that all collide. `blank` fills
 // the slots that have never been used.
 pub fn FlowMap.new(capacity: Size, seed: [u64; 2], blank: T) -> FlowMap<T> {
   require 1 <= capacity <= no_slot
 
   flow = Flow { peer_host: 0, peer_port: 0, local_port: 0 }
   entries = List.filled_by(capacity, slot => {
-    chain = if slot + 1 < capacity { Slot(slot + 1) } else { no_slot }
-    Entry { flow, chain, ahead: no_slot, behind: no_slot, value: blank }
+    behind = if slot + 1 < capacity { Slot(slot + 1) } else { no_slot }
+    Entry { flow, ahead: no_slot, behind, value: blank }
   })
 
-  FlowMap { seed, buckets: List.filled(capacity, no_slot), entries, vacant: 0 }
+  FlowMap { seed, index: HashIndex(capacity), entries, vacant: 0 }
 }
 
 pub fn FlowMap.is_full(self) -> Bool { @size == @entries.size }
 
 pub fn FlowMap.find(self, flow: Flow) -> Slot? {
-  var slot = @buckets[@bucket_of(flow)]
-  while slot != no_slot {
-    if @entries[slot].flow == flow { return slot }
-    slot = @entries[slot].chain
-  }
-
-  none
+  @index.find(@hash(flow), slot => @entries[slot].flow == flow)
 }
 
 pub fn FlowMap.flow_at(self, slot: Slot) -> Flow { @entries[slot].flow }
@@ -65,27 +61,17 @@ pub fn FlowMap.add(edit self, flow: Flow, value: T) -> Slot {
   require not @is_full()
 
   slot = @vacant
-  bucket = @bucket_of(flow)
-  @vacant = @entries[slot].chain
-  @entries[slot] = Entry { flow, chain: @buckets[bucket], ahead: no_slot, behind: no_slot, value }
-  @buckets[bucket] = slot
+  @vacant = @entries[slot].behind
+  @entries[slot] = Entry { flow, ahead: no_slot, behind: no_slot, value }
+  @index.add(@hash(flow), slot)
   @size += 1
   slot
 }
 
 // Removes an entry that isn't in the queue.
 pub fn FlowMap.remove(edit self, slot: Slot) {
-  bucket = @bucket_of(@entries[slot].flow)
-  next = @entries[slot].chain
-  var previous = @buckets[bucket]
-  if previous == slot {
-    @buckets[bucket] = next
-  } else {
-    while @entries[previous].chain != slot { previous = @entries[previous].chain }
-    @entries[previous].chain = next
-  }
-
-  @entries[slot].chain = @vacant
+  @index.remove(@hash(@entries[slot].flow), slot)
+  @entries[slot].behind = @vacant
   @vacant = slot
   @size -= 1
 }
@@ -114,10 +100,9 @@ pub fn FlowMap.dequeue(edit self, slot: Slot) {
 
 // The second round keeps the runs of neighboring hosts and ports that real traffic has from
 // bunching up under an unlucky seed. No peer ever sees this hash, so it needn't be cryptographic.
-fn FlowMap.bucket_of(self, flow: Flow) -> Int {
+fn FlowMap.hash(self, flow: Flow) -> u64 {
   mixed = folded_product(flow.bits() ^ @seed[0], 0x9e37_79b9_7f4a_7c15)
-  hash = folded_product(mixed ^ @seed[1], 0xd6e8_feb8_6659_fd93)
-  Int(hash.mul_high(u64(@buckets.size)))
+  folded_product(mixed ^ @seed[1], 0xd6e8_feb8_6659_fd93)
 }
 
 fn folded_product(a: u64, b: u64) -> u64 { (a *% b) ^ a.mul_high(b) }

@@ -1,4 +1,4 @@
-// Eight flows share five buckets, so chains form often.
+// Eight flows compete for five slots.
 type Port = u16 where it < 8
 type Step = toggle(Port, u8) | toggle_queued(Port)
 
@@ -48,15 +48,17 @@ test "it behaves like a Map and a List" (seed: [u64; 2], steps: List<Step>) {
   }
 }
 
-test "runs of hosts or ports don't make long chains" (seed: [u64; 2]) {
-  var map = FlowMap<u8>.new(3000, seed, 0)
+test "runs of hosts or ports are spread evenly" (seed: [u64; 2]) {
+  var map = FlowMap<u8>.new(1, seed, 0), loads = List.filled(3000, 0)
   for n in u16(1)..=1000 {
-    _ = map.add(Flow { peer_host: n, peer_port: 0, local_port: 0 }, 0)
-    _ = map.add(Flow { peer_host: 0, peer_port: n, local_port: 0 }, 0)
-    _ = map.add(Flow { peer_host: 0, peer_port: 0, local_port: n }, 0)
+    for flow in [
+      Flow { peer_host: n, peer_port: 0, local_port: 0 },
+      Flow { peer_host: 0, peer_port: n, local_port: 0 },
+      Flow { peer_host: 0, peer_port: 0, local_port: n },
+    ] {
+      loads[map.hash(flow).mul_high(3000)] += 1
+    }
   }
 
-  var lengths = List.filled(3000, 0)
-  for entry in map.entries { lengths[map.bucket_of(entry.flow)] += 1 }
-  expect lengths.all(length => length <= 16)
+  expect loads.all(load => load <= 16)
 }

@@ -1,5 +1,5 @@
 // Tiny records, for connections that are half-open or recently closed. A record holds only a flow
-// and a tag, and is forgotten after a fixed time. It takes 32 bytes, and 4 more for its bucket.
+// and a tag, and is forgotten after a fixed time. It takes 28 bytes, and 9 more in the index.
 //
 // All records last equally long, so a queue in order of age is the only timer that they need.
 
@@ -9,7 +9,7 @@ import ./packet { Tag }
 // A record's age is kept in 32 bits of milliseconds, which is a little over 49 days.
 pub const longest_lifetime = 49 * 24h
 
-// The tag is in halves, since a u64's alignment would add 8 bytes of padding to each entry.
+// The tag is in halves, since a u64's alignment would add 4 bytes of padding to each entry.
 type Record { tag_high: u32, tag_low: u32, born_ms: u32 }
 
 pub type TinyRecords { records: FlowMap<Record>, lifetime_ms: Int, now_ms: Int = 0 }
