@@ -16,3 +16,20 @@
 5. Two ends that open at once get one connection, not two or none.
 6. Closing my direction doesn't close yours, and I'm only told of a clean close if we both closed.
 7. No connection waits forever on a peer that has gone or has forgotten it.
+
+## Other rules
+- Ports rest after a clean close, an abort or a timeout. They don't after a refusal or a reset from
+  the peer, or after an attempt that never got an offer.
+- While ports rest, `connect` fails and the peer's opens are ignored. So reconnecting from the same
+  port just after the peer aborted can time out, and another port works at once.
+- A quiet period is never cut short. At `max_quiet`, no connection begins until one is over.
+- A half-open connection lasts one quiet period from its latest open. If it's dropped before its
+  confirm arrives, the opener sees `reset`, and the table doesn't try again by itself.
+- When the acceptance queue or the table is full, a confirm is ignored, and the opener retries.
+- All ports share one acceptance queue. A connection that ends in it is never handed over.
+- Data for a connection that hasn't been accepted is dropped. A close is acknowledged, and reported
+  by `next_due` after `accept`.
+- Data that arrives after the peer's close is dropped. Receipts still get through.
+- An open for a port where nobody listens is refused, unless that port is opening to the same peer.
+- When opens cross, each side gets the connection from its own `connect`, and neither from `accept`.
+  If the peer's handshake finished first, `connect` fails with `in_use`.
