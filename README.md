@@ -58,7 +58,7 @@ That wire is the module `net/conntable/wire`, which your own tests can use too.
 | `packet.encode()`, `Packet.decode(bytes)` | Convert to and from 29 bytes. |
 
 The events are `connected` (for `connect` only), `peer_closed`, and `ended` as `closed`, `refused`,
-`reset` or `timed_out`. If the peer closes last, `ended` comes in place of `peer_closed`.
+`reset` or `timed_out`. If the peer closes last, `ended` may come in place of `peer_closed`.
 settings.stet lists the timeouts and capacities.
 
 ## What it needs from you
@@ -76,7 +76,7 @@ send more. Ports rest for the same time after a close, so that a lost last packe
 
 Established, half-open and quiet connections each have their own room, which is all taken when the
 table is made. A half-open or quiet one costs 37 bytes. The default of 100,000 of each, with 10,000
-established, takes 8.9 MB. When half-open room runs out, the oldest is dropped.
+established, takes 8.8 MB. When half-open room runs out, the oldest is dropped.
 
 With every store full, one core of a Xeon takes about 100 ns for an open in a flood, and 30 ns for a
 data packet. To time yours: `stet build test/full_size.stet -o tmp/full_size && tmp/full_size`.
@@ -86,9 +86,10 @@ data packet. To time yours: `stet build test/full_size.stet -o tmp/full_size && 
   established connection, causes an event or is delivered. So a flood of them evicts none. Nor does
   the expiry of half-open records. Finding a record by its ports is only tested.
 - An event or a delivery that a packet causes is for the connection whose tag it was sent to.
-- Until it reboots, a table never issues the same tag twice for the same ports.
+- The tag generator never issues the same tag twice for the same ports, until a reboot replaces it.
 - A connection's state machine never changes its tag or its peer, or goes back to being unaccepted.
-- While our direction is open, nothing that the peer sends closes it, short of a reset.
+  While our direction is open, no packet makes it close that direction or end, short of a reset.
+  That the table uses the generator and the state machine rightly is only tested.
 - `connect`, `accept`, `close`, `abort`, `tick`, `next_due` and `receive` never allocate.
 - A packet reads back as it was written, and decoding never panics.
 

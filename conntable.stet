@@ -12,12 +12,11 @@ import ./tags { TagSource }
 import ./timers { Timers }
 import ./tiny { TinyRecords }
 
-pub type Capacity = settings.Capacity
-
 pub type Endpoint = packet.Endpoint
 pub type Kind = packet.Kind
 pub type Packet = packet.Packet
 pub type Settings = settings.Settings
+pub type Capacity = settings.Capacity
 pub type State = link.State
 pub type Ending = link.Ending
 
