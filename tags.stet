@@ -24,12 +24,7 @@ pub fn never_repeats(edit source: TagSource, flow: Flow, between: [Flow]) -> Boo
   claim result
 
   earlier = source.issue(flow)
-  spec then = source
-  for other in between {
-    invariant source.secret == then.secret and source.issued >= then.issued
-
-    _ = source.issue(other)
-  }
+  for other in between { _ = source.issue(other) }
 
   source.issue(flow) != earlier
 }
