@@ -78,8 +78,8 @@ Established, half-open and quiet connections each have their own room, which is 
 table is made. A half-open or quiet one costs 37 bytes. The default of 100,000 of each, with 10,000
 established, takes 8.8 MB. When half-open room runs out, the oldest is dropped.
 
-With every store full, one core of a Xeon takes about 100 ns for an open in a flood, and 30 ns for a
-data packet. To time yours: `stet build test/full_size.stet -o tmp/full_size && tmp/full_size`.
+With every store full, one core of a Xeon takes 100 to 150 ns for an open in a flood, and 30 to
+80 ns for data. To time yours: `stet build test/full_size.stet -o tmp/full_size && tmp/full_size`.
 
 ## What's proved
 - No open, and no packet without the tags of the connection or handshake on its ports, changes any
