@@ -23,8 +23,9 @@
 - While ports rest, `connect` fails and the peer's opens are ignored. So reconnecting from the same
   port just after the peer aborted can time out, and another port works at once.
 - A quiet period is never cut short. At `max_quiet`, no connection begins until one is over.
-- A half-open connection lasts one quiet period from its latest open. If it's dropped before its
-  confirm arrives, the opener sees `reset`, and the table doesn't try again by itself.
+- A half-open connection lasts one quiet period from its latest open, or until its opener resets it.
+  If it's dropped before its confirm arrives, the opener sees `reset`, and the table doesn't try
+  again by itself.
 - When the acceptance queue or the table is full, a confirm is ignored, and the opener retries.
 - All ports share one acceptance queue. A connection that ends in it is never handed over.
 - Data for a connection that hasn't been accepted is dropped. A close is acknowledged, and reported

@@ -264,6 +264,10 @@ pub fn Table.receive(edit self, incoming: Packet) -> Output {
   match incoming.kind {
     :open => Output { send: @answer_open(flow, incoming) }
     :confirm => Output { send: @answer_confirm(flow, incoming) }
+    :reset => {
+      @withdraw_offer(flow, incoming.to_tag)
+      Output {}
+    }
     else => Output { send: reset_for(incoming) }
   }
 }
@@ -404,6 +408,14 @@ fn Table.answer_confirm(edit self, flow: Flow, confirm: Packet) -> Packet? {
   @half_open.remove(slot)
   @links.enqueue(@add_link(flow, Link.queued(confirm.to_tag, confirm.from_tag, @now, @settings)))
   confirm.reply(:ack)
+}
+
+// The peer took up our offer and then gave up. Its confirm may still be on the way, and mustn't
+// find the record, or a `connect` that has taken over its tag.
+fn Table.withdraw_offer(edit self, flow: Flow, tag: Tag) {
+  if @half_open.find(flow) is some(slot) and @half_open.tag_at(slot) == tag {
+    @half_open.remove(slot)
+  }
 }
 
 fn Table.take_half_open(edit self, flow: Flow) -> Tag? {

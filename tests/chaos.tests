@@ -1,8 +1,10 @@
 // Two hosts use one pair of ports over and over, on a rough wire, while they reboot and are
 // flooded. A referee numbers each end of each connection, and marks every packet with who sent it
 // and when. It never looks at a tag, and a host's tags repeat after each reboot.
+//
+// A half-open record is an end too. A confirm or a `connect` gives that same end a full record.
 
-import conntable { Connection, Endpoint, Event, Output, Packet, Settings, Table }
+import conntable { Connection, Endpoint, Event, Holding, Output, Packet, Settings, Table }
 import random
 import ../wire { Conditions, Wire }
 import ./helpers { boot }
@@ -26,10 +28,17 @@ fn draw_settings(edit rng: random.Rng) -> Settings {
 }
 
 type EndId = Int
-type End { partner: EndId? = none, is_live: Bool = true, has_closed: Bool = false }
+
+type End {
+  partner: EndId? = none,
+  is_live: Bool = true,
+  has_closed: Bool = false,
+  resets_heard: List<EndId> = [],  // The ends whose last word has reached this one.
+}
 
 // `serial` is the packet's place among all that were sent.
-type Marked { packet: Packet, sender: EndId?, serial: Int }
+// It's a last word if it's the reset that its sender ended with.
+type Marked { packet: Packet, sender: EndId?, serial: Int, is_last_word: Bool }
 
 type Host {
   table: Table,
@@ -78,18 +87,24 @@ fn World.new(seed: Int) -> World {
 
 fn World.send(edit self, side: Int, packet: Packet?) {
   outgoing = packet else return
-  @wire.send(@now, Marked { packet: outgoing, sender: @hosts[side].end, serial: @packets_sent })
+  is_last_word = outgoing.kind is :reset and @hosts[side].holding() is :nothing
+  sender = @hosts[side].end
+  @wire.send(@now, Marked { packet: outgoing, sender, serial: @packets_sent, is_last_word })
   @packets_sent += 1
 }
 
-// Notices an end beginning or ending. There's one flow, so the table's count tells which.
+fn Host.holding(self) -> Holding {
+  conntable.holding(@table, port, Endpoint { host: 1 - @table.host, port })
+}
+
+// Notices an end beginning or ending.
 fn World.observe(edit self, side: Int) {
   edit host = @hosts[side]
-  has_connection = host.table.counts().connections == 1
-  if has_connection and host.end is none {
+  has_end = host.holding() is not :nothing
+  if has_end and host.end is none {
     host.end = @ends.size
     @ends.push(End {})
-  } else if not has_connection and host.end is some(end) {
+  } else if not has_end and host.end is some(end) {
     @ends[end].is_live = false
     (host.end, host.connection, host.first_fresh_serial) = (none, none, @packets_sent)
   }
@@ -101,19 +116,38 @@ fn World.deliver(edit self, marked: Marked) {
 
   before = @hosts[side].view()
   output = @hosts[side].table.receive(marked.packet)
+  after = @hosts[side].view()
   if @hosts[side].end is none { @observe(side) }
-  was_accepted = @hosts[side].view() != before
+
+  // Any open may make a half-open record, or push one out, since those keep nothing from it.
+  is_half_open_churn =
+    marked.packet.kind is :open and before.0 is not :connection and after.0 is not :connection
+
+  was_accepted = (after != before and not is_half_open_churn)
     or output.event is not none
     or output.deliver_to is not none
     or output.send?.kind == :ack
 
   if was_accepted { @judge_packet(side, marked) }
+  if before.0 is :half_open { @note_last_word(side, marked) }
+
+  // Rule 5: a reset only ends a handshake that the peer has left.
+  if marked.packet.kind is :reset and before.0 is :half_open and after.0 is :nothing {
+    expect @hosts[1 - side].holding() is :nothing
+  }
+
   if output.deliver_to is not none { expect output.deliver_to == @hosts[side].connection }
   @carry_out(side, output)
 }
 
-fn Host.view(self) -> (Int, conntable.State?) {
-  (@table.counts().connections, if @connection is some(held) { @table.state(held) } else { none })
+fn World.note_last_word(edit self, side: Int, marked: Marked) {
+  if marked.is_last_word and marked.sender is some(sender) and @hosts[side].end is some(receiver) {
+    @ends[receiver].resets_heard.push(sender)
+  }
+}
+
+fn Host.view(self) -> (Holding, conntable.State?) {
+  (@holding(), if @connection is some(held) { @table.state(held) } else { none })
 }
 
 fn World.judge_packet(edit self, side: Int, marked: Marked) {
@@ -124,9 +158,15 @@ fn World.judge_packet(edit self, side: Int, marked: Marked) {
   expect marked.serial >= @hosts[side].first_fresh_serial
 
   // These may come from a host that has no connection, and don't pair anyone.
-  if marked.packet.kind is :offer | :refuse | :reset { return }
+  if marked.packet.kind is :refuse | :reset { return }
   sender = marked.sender else return
-  receiver = @hosts[side].end else panic("only a connection can accept a packet")
+  receiver = @hosts[side].end else panic("only an end can accept a packet")
+
+  // Rule 1: a packet that its sender's reset has overtaken belongs to a connection that's over.
+  expect not @ends[receiver].resets_heard.has(sender)
+
+  // An end makes its offer to any open, so that pairs nobody either.
+  if marked.packet.kind is :offer { return }
 
   // Rules 1, 2 and 5: an end hears one other end in its life, and no second end hears that one.
   expect (@ends[receiver].partner else sender) == sender
@@ -208,6 +248,7 @@ fn World.run(edit self, time: Duration, habits: [Habits; 2]) {
     @now += step
     for side in 0..2 {
       @hosts[side].table.tick(@now - @hosts[side].booted_at)
+      @observe(side)
       while @hosts[side].table.next_due() is some(output) { @carry_out(side, output) }
     }
 

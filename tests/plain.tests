@@ -187,6 +187,7 @@ pub fn Plain.receive(
     return Did { send: (:offer, known else new_tag, theirs) }
   }
 
+  if kind is :reset and known == ours { @half_open.retain(tiny => tiny.peer != peer) }
   if kind != :confirm or known != ours { return reset }
   is_crowded = not @has_room() or @full.count(full => not full.is_handed_over) >= @settings.backlog
   if @is_listening and is_crowded { return Did {} }

@@ -79,3 +79,29 @@ test "with max_quiet reached, connections can still end but can't begin" {
   pass(edit client, small.quiet_period() + 1ms)
   _ = client.connect(5, server_end)
 }
+
+test "a reset that overtakes its confirm ends the half-open connection" {
+  var client = new_table(1), server = new_server()
+  (ours, confirm) = begin(edit client, edit server)
+  expect server.receive(client.abort(ours) else panic("there was a peer")) == Output {}
+  expect server.counts().half_open == 0
+  expect answer(edit server, confirm).kind == :reset and server.accept() is none
+}
+
+test "an aborted connection's confirm doesn't complete a later connect on its ports" {
+  var client = new_table(1), server = new_server()
+  (ours, confirm) = begin(edit client, edit server)
+  _ = server.receive(client.abort(ours) else panic("there was a peer"))
+  pass(edit server, 1s)
+  (later, open) = server.connect(80, client_end)
+  expect open.from_tag != confirm.to_tag
+  expect server.receive(confirm).event is none and server.state(later) == :opening
+}
+
+test "a reset that guesses the tag leaves a half-open connection alone" {
+  var client = new_table(1), server = new_server()
+  (_, confirm) = begin(edit client, edit server)
+  expect server.receive(Packet { ..confirm, kind: :reset, to_tag: confirm.to_tag +% 2 })
+    == Output {}
+  expect answer(edit server, confirm).kind == :ack
+}
