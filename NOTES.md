@@ -5,6 +5,10 @@
 - SPEC.md doesn't say whether a clock survives a reboot. We assume that nothing does, so a new
   table has to wait before its first connection. With a clock or a counter that survived, it needn't.
 - SPEC.md speaks of "the stated maximum packet lifetime" but states none, so the caller has to.
+- SPEC.md doesn't say when a connection begins. We count from its half-open record, which a
+  `connect` on the same ports takes over, as rule 5 needs. So if the opener aborts, and its reset is
+  lost or slower than its confirm, that confirm still completes the handshake, for `accept` or for
+  such a `connect`. No data is delivered, and the connection ends once the peer resets the ack.
 
 ## Rules that must always hold
 1. A packet from an earlier connection is never accepted into a later one, even across a reboot, as
@@ -34,3 +38,4 @@
 - An open for a port where nobody listens is refused, unless that port is opening to the same peer.
 - When opens cross, each side gets the connection from its own `connect`, and neither from `accept`.
   If the peer's handshake finished first, `connect` fails with `in_use`.
+- A reset doesn't end a `connect` that has no peer yet, but that never pairs with its sender.

@@ -36,6 +36,7 @@ pub type Link {
   pub readonly state: State,
   pub readonly tag: Tag,
   pub readonly peer_tag: Tag,
+  departed_tag: Tag? = none,  // A peer that reset us while we were opening.
   pub readonly is_queued: Bool = false,
   is_close_unreported: Bool = false,
   pub readonly due: Duration = 0s,
@@ -90,7 +91,11 @@ pub fn Link.close(edit self, now: Duration, settings: Settings) {
 // Whether a packet was sent to this connection, and not to another between the same endpoints.
 pub fn Link.owns(self, packet: Packet) -> Bool {
   if packet.to_tag != @tag { return false }
-  if not @has_peer() { return packet.kind is :offer | :confirm | :refuse }
+  if not @has_peer() {
+    if packet.kind is :offer | :confirm { return packet.from_tag != @departed_tag }
+    return packet.kind is :refuse | :reset
+  }
+
   packet.from_tag == @peer_tag and packet.kind is not :open | :refuse
 }
 
@@ -107,7 +112,7 @@ pub fn Link.hear(edit self, packet: Packet, now: Duration, settings: Settings) -
   if @state.asks is :probe {
     @wait = none
     @due = now + settings.keepalive
-  } else if not had_peer {
+  } else if @has_peer() and not had_peer {
     // A confirm starts its retries afresh, but keeps the open's deadline. The quiet period relies
     // on a whole handshake ending within one timeout.
     @retry_after(settings.first_retry, now)
@@ -183,6 +188,13 @@ fn Link.hear_close_ack(edit self) -> Change? {
 
 fn Link.hear_first_answer(edit self, packet: Packet) -> Reaction {
   if packet.kind is :refuse { return Reaction { change: :ended(:refused) } }
+
+  // A peer took up our offer and then gave up, so its confirm mustn't connect us. We carry on,
+  // since the reset could also be for a connection that had our tag before a reboot.
+  if packet.kind is :reset {
+    @departed_tag = packet.from_tag
+    return Reaction {}
+  }
 
   @peer_tag = packet.from_tag
   if packet.kind is :offer {

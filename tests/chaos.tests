@@ -129,7 +129,7 @@ fn World.deliver(edit self, marked: Marked) {
     or output.send?.kind == :ack
 
   if was_accepted { @judge_packet(side, marked) }
-  if before.0 is :half_open { @note_last_word(side, marked) }
+  @note_last_word(side, marked)
 
   // Rule 5: a reset only ends a handshake that the peer has left.
   if marked.packet.kind is :reset and before.0 is :half_open and after.0 is :nothing {

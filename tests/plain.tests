@@ -17,6 +17,7 @@ pub data Full {
   peer_tag: u64,
   is_handed_over: Bool,
   owes_peer_closed: Bool = false,
+  last_reset_by: u64? = none,
   next_send: Duration = 0s,
   deadline: Duration? = none,
   retries: Int = 0,
@@ -163,8 +164,12 @@ pub fn Plain.receive(
       }
     }
 
+    if full.state is :opening and kind is :reset and ours == full.tag {
+      @full[at].last_reset_by = theirs
+    }
+
     is_expected = if full.state is :opening {
-      kind is :offer | :confirm | :refuse
+      kind is :refuse or (kind is :offer | :confirm and theirs != full.last_reset_by)
     } else {
       theirs == full.peer_tag and kind != :refuse
     }

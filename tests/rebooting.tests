@@ -42,6 +42,17 @@ test "a peer that reboots and reuses its ports and its tag gets a new connection
   expect later != earlier and server.state(earlier) is none and server.abort(earlier) is none
 }
 
+test "a reset for a connection from before a reboot doesn't end a connect that has its tag" {
+  var client = new_table(1), server = new_server()
+  (ours, _) = establish(edit client, edit server)
+  reset = client.abort(ours) else panic("there was a peer")
+
+  server = new_server()
+  (later, open) = server.connect(80, client_end)
+  expect open.from_tag == reset.to_tag
+  expect server.receive(reset) == Output {} and server.state(later) == :opening
+}
+
 test "a stray open doesn't harm a connection whose peer is alive" {
   var client = new_table(1), server = new_server()
   (_, theirs) = establish(edit client, edit server)

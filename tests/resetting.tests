@@ -98,6 +98,15 @@ test "an aborted connection's confirm doesn't complete a later connect on its po
   expect server.receive(confirm).event is none and server.state(later) == :opening
 }
 
+test "a connect that has heard a reset doesn't pair with its sender" {
+  var client = new_table(1), server = new_server()
+  (ours, confirm) = begin(edit client, edit server)
+  reset = client.abort(ours) else panic("there was a peer")
+  (later, _) = server.connect(80, client_end)
+  expect server.receive(reset) == Output {}
+  expect server.receive(confirm).event is none and server.state(later) == :opening
+}
+
 test "a reset that guesses the tag leaves a half-open connection alone" {
   var client = new_table(1), server = new_server()
   (_, confirm) = begin(edit client, edit server)
