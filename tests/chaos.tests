@@ -1,6 +1,6 @@
-// Two hosts use one pair of ports over and over, on a rough wire, while they reboot and are
-// flooded. A referee numbers each end of each connection, and marks every packet with who sent it
-// and when. It never looks at a tag, and a host's tags repeat after each reboot.
+// Two hosts use one or three pairs of ports over and over, on a rough wire, while they reboot and
+// are flooded. A referee numbers each end of each connection, and marks every packet with who sent
+// it and when. It never looks at a tag, and a host's tags repeat after each reboot.
 //
 // A half-open record is an end too. A confirm or a `connect` gives that same end a full record.
 
@@ -10,20 +10,22 @@ import ../wire { Conditions, Wire }
 import ./helpers { boot }
 
 const step = 10ms
-const port: u16 = 7
+
+// Host 0's port and host 1's. At each host, two flows differ in only one of their ports.
+const port_pairs: [[u16; 2]; 3] = [[7, 7], [7, 8], [8, 7]]
 
 const lifetime = 100ms
 
 // With the longer keepalive, a connection can outlast its peer's reboot without noticing it.
-fn draw_settings(edit rng: random.Rng) -> Settings {
+fn draw_settings(edit rng: random.Rng, pairs: Int) -> Settings {
   Settings {
     max_packet_lifetime: lifetime,
     timeout: if rng.chance(0.5) { 60ms } else { 600ms },
     first_retry: 20ms,
     keepalive: if rng.chance(0.3) { 200ms } else { 3s },
-    max_connections: 1,
+    max_connections: 1 + rng.below(pairs),
     max_half_open: 2,
-    max_quiet: 1,
+    max_quiet: 1 + rng.below(pairs),
   }
 }
 
@@ -31,27 +33,37 @@ type EndId = Int
 
 type End {
   partner: EndId? = none,
+  offered_by: EndId? = none,  // Whose offer it took up.
   is_live: Bool = true,
   has_closed: Bool = false,
   resets_heard: List<EndId> = [],  // The ends whose last word has reached this one.
 }
 
-// `serial` is the packet's place among all that were sent.
-// It's a last word if it's the reset that its sender ended with.
-type Marked { packet: Packet, sender: EndId?, serial: Int, is_last_word: Bool }
+type Marked {
+  packet: Packet,
+  serial: Int,  // Its place among all that were sent.
+  sender: EndId? = none,
+  last_word_to: EndId? = none,  // For the reset that an end finishes with, the end that it's for.
+}
 
-type Host {
-  table: Table,
-  booted_at: Duration = 0s,
+type Host { table: Table, booted_at: Duration = 0s }
+
+// One host's side of a pair of ports. Seat n faces seat n ^ 1.
+type Seat {
+  local: Endpoint,
+  peer: Endpoint,
   end: EndId? = none,
   connection: Connection? = none,  // The same end, once the application has it.
   first_fresh_serial: Int = 0,     // Packets before this were sent before the last end was over.
 }
 
+type View { holding: Holding, state: conntable.State? }
+
 type World {
   rng: random.Rng,
   wire: Wire<Marked>,
   hosts: [Host; 2],
+  seats: List<Seat>,
   ends: List<End> = [],
   now: Duration = 0s,
   packets_sent: Int = 0,
@@ -63,11 +75,11 @@ type Habits { connect: F64, accept: F64, close: F64, abort: F64, reboot: F64, fl
 
 fn listening_table(side: Int, settings: Settings) -> Table {
   var table = boot(u32(side), settings)
-  table.listen(port)
+  for ports in port_pairs { table.listen(ports[side]) }
   table
 }
 
-fn World.new(seed: Int) -> World {
+fn World.new(seed: Int, pairs: Int) -> World {
   var rng = random.new(seed)
   conditions = Conditions {
     delay: step,
@@ -77,96 +89,139 @@ fn World.new(seed: Int) -> World {
     repeat_chance: rng.float(),
   }
 
-  settings = draw_settings(edit rng)
+  settings = draw_settings(edit rng, pairs)
   hosts = [
     Host { table: listening_table(0, settings) },
     Host { table: listening_table(1, settings) },
   ]
-  World { rng, wire: Wire<Marked>.new(conditions, seed), hosts }
+
+  var seats = List<Seat>()
+  for ports in port_pairs[..pairs] {
+    (left, right) = (Endpoint { host: 0, port: ports[0] }, Endpoint { host: 1, port: ports[1] })
+    seats.push(Seat { local: left, peer: right })
+    seats.push(Seat { local: right, peer: left })
+  }
+
+  World { rng, wire: Wire<Marked>.new(conditions, seed), hosts, seats }
 }
 
-fn World.send(edit self, side: Int, packet: Packet?) {
+fn World.table_at(self, at: Int) -> edit Table { @hosts[at % 2].table }
+
+fn World.find_seat(self, local: Endpoint, peer: Endpoint) -> Int? {
+  @seats.find_where(seat => seat.local == local and seat.peer == peer)
+}
+
+fn World.seat_of(self, side: Int, connection: Connection) -> Int {
+  local = Endpoint { host: u32(side), port: connection.local_port() }
+  @find_seat(local, connection.peer()) else panic("a flood's handshakes never finish")
+}
+
+fn World.view(self, at: Int) -> View {
+  seat = @seats[at]
+  View {
+    holding: conntable.holding(@table_at(at), seat.local.port, seat.peer),
+    state: if seat.connection is some(held) { @table_at(at).state(held) } else { none },
+  }
+}
+
+fn World.send(edit self, packet: Packet?) {
   outgoing = packet else return
-  is_last_word = outgoing.kind is :reset and @hosts[side].holding() is :nothing
-  sender = @hosts[side].end
-  @wire.send(@now, Marked { packet: outgoing, sender, serial: @packets_sent, is_last_word })
+  var marked = Marked { packet: outgoing, serial: @packets_sent }
+  if @find_seat(outgoing.from, outgoing.to) is some(at) and @seats[at].end is some(sender) {
+    marked.sender = sender
+    if outgoing.kind is :reset and @view(at).holding is :nothing {
+      marked.last_word_to = @ends[sender].partner else @ends[sender].offered_by
+    }
+  }
+
+  @wire.send(@now, marked)
   @packets_sent += 1
 }
 
-fn Host.holding(self) -> Holding {
-  conntable.holding(@table, port, Endpoint { host: 1 - @table.host, port })
+// Notices an end beginning or ending.
+fn World.observe(edit self, at: Int) {
+  has_end = @view(at).holding is not :nothing
+  edit seat = @seats[at]
+  if has_end and seat.end is none {
+    seat.end = @ends.size
+    @ends.push(End {})
+  } else if not has_end and seat.end is some(end) {
+    @ends[end].is_live = false
+    (seat.end, seat.connection, seat.first_fresh_serial) = (none, none, @packets_sent)
+  }
 }
 
-// Notices an end beginning or ending.
-fn World.observe(edit self, side: Int) {
-  edit host = @hosts[side]
-  has_end = host.holding() is not :nothing
-  if has_end and host.end is none {
-    host.end = @ends.size
-    @ends.push(End {})
-  } else if not has_end and host.end is some(end) {
-    @ends[end].is_live = false
-    (host.end, host.connection, host.first_fresh_serial) = (none, none, @packets_sent)
-  }
+fn World.observe_host(edit self, side: Int) {
+  for at in side..@seats.size by 2 { @observe(at) }
 }
 
 fn World.deliver(edit self, marked: Marked) {
   side = Int(marked.packet.to.host)
   if side > 1 { return }
 
-  before = @hosts[side].view()
+  addressee = @find_seat(marked.packet.to, marked.packet.from)
+  views = List.filled_by(@seats.size, at => @view(at))
   output = @hosts[side].table.receive(marked.packet)
-  after = @hosts[side].view()
-  if @hosts[side].end is none { @observe(side) }
 
-  // Any open may make a half-open record, or push one out, since those keep nothing from it.
-  is_half_open_churn =
-    marked.packet.kind is :open and before.0 is not :connection and after.0 is not :connection
+  // Rule 3: other flows lose nothing, except a half-open record that an open pushes out.
+  for at, before in views {
+    if at == addressee or (before.holding is :half_open and marked.packet.kind is :open) {
+      continue
+    }
 
-  was_accepted = (after != before and not is_half_open_churn)
+    expect @view(at) == before
+  }
+
+  if addressee is some(at) { @judge_arrival(at, marked, views[at], output) }
+  @carry_out(side, output)
+}
+
+fn World.judge_arrival(edit self, at: Int, marked: Marked, before: View, output: Output) {
+  after = @view(at)
+  if @seats[at].end is none { @observe(at) }
+
+  // Any open may make a half-open record, since that keeps nothing from it.
+  is_new_offer =
+    marked.packet.kind is :open and (before.holding, after.holding) == (:nothing, :half_open)
+
+  was_accepted = (after != before and not is_new_offer)
     or output.event is not none
     or output.deliver_to is not none
     or output.send?.kind == :ack
 
-  if was_accepted { @judge_packet(side, marked) }
-  @note_last_word(side, marked)
-
-  // Rule 5: a reset only ends a handshake that the peer has left.
-  if marked.packet.kind is :reset and before.0 is :half_open and after.0 is :nothing {
-    expect @hosts[1 - side].holding() is :nothing
-  }
-
-  if output.deliver_to is not none { expect output.deliver_to == @hosts[side].connection }
-  @carry_out(side, output)
-}
-
-fn World.note_last_word(edit self, side: Int, marked: Marked) {
-  if marked.is_last_word and marked.sender is some(sender) and @hosts[side].end is some(receiver) {
+  if was_accepted { @judge_packet(at, marked) }
+  if marked.last_word_to is some(receiver) and marked.sender is some(sender) {
     @ends[receiver].resets_heard.push(sender)
   }
+
+  // Rule 5: a reset only ends a handshake that the peer has left.
+  if marked.packet.kind is :reset and (before.holding, after.holding) == (:half_open, :nothing) {
+    expect @view(at ^ 1).holding is :nothing
+  }
+
+  if output.deliver_to is not none { expect output.deliver_to == @seats[at].connection }
 }
 
-fn Host.view(self) -> (Holding, conntable.State?) {
-  (@holding(), if @connection is some(held) { @table.state(held) } else { none })
-}
-
-fn World.judge_packet(edit self, side: Int, marked: Marked) {
+fn World.judge_packet(edit self, at: Int, marked: Marked) {
   // Rule 3: an open, forged or not, does nothing to a connection.
   expect marked.packet.kind != :open
 
   // Rule 1: the packet isn't from the time of an earlier connection.
-  expect marked.serial >= @hosts[side].first_fresh_serial
+  expect marked.serial >= @seats[at].first_fresh_serial
 
   // These may come from a host that has no connection, and don't pair anyone.
   if marked.packet.kind is :refuse | :reset { return }
   sender = marked.sender else return
-  receiver = @hosts[side].end else panic("only an end can accept a packet")
+  receiver = @seats[at].end else panic("only an end can accept a packet")
 
   // Rule 1: a packet that its sender's reset has overtaken belongs to a connection that's over.
   expect not @ends[receiver].resets_heard.has(sender)
 
   // An end makes its offer to any open, so that pairs nobody either.
-  if marked.packet.kind is :offer { return }
+  if marked.packet.kind is :offer {
+    @ends[receiver].offered_by = sender
+    return
+  }
 
   // Rules 1, 2 and 5: an end hears one other end in its life, and no second end hears that one.
   expect (@ends[receiver].partner else sender) == sender
@@ -176,21 +231,23 @@ fn World.judge_packet(edit self, side: Int, marked: Marked) {
 
 fn World.carry_out(edit self, side: Int, output: Output) {
   if output.event is some(event) { @judge_event(side, event) }
-  @send(side, output.send)
-  @observe(side)
+  @send(output.send)
+  @observe_host(side)
 }
 
 fn World.judge_event(edit self, side: Int, event: Event) {
-  end = @ends[@hosts[side].end else panic("only a connection can have an event")]
+  connection = match event {
+    :connected(about) | :peer_closed(about) | :ended(about, _) => about
+  }
+
+  seat = @seats[@seat_of(side, connection)]
+  expect connection == seat.connection
+  end = @ends[seat.end else panic("only a connection can have an event")]
   partner = end.partner.map(id => @ends[id])
   match event {
-    :connected(connection) => expect connection == @hosts[side].connection
-    :peer_closed(connection) => {
-      expect connection == @hosts[side].connection and partner?.has_closed == true
-    }
-    :ended(connection, ending) => {
-      expect connection == @hosts[side].connection
-
+    :connected(_) => {}
+    :peer_closed(_) => expect partner?.has_closed == true
+    :ended(_, ending) => {
       // Rule 6: a clean close takes both. And a reset means that the peer really has gone.
       if ending is :closed { expect end.has_closed and partner?.has_closed == true }
       if ending is :reset { expect partner?.is_live != true }
@@ -199,47 +256,49 @@ fn World.judge_event(edit self, side: Int, event: Event) {
   }
 }
 
-fn World.act(edit self, side: Int, habits: Habits) {
-  peer = Endpoint { host: u32(1 - side), port }
-
+fn World.maybe_reboot(edit self, side: Int, habits: Habits) {
   // Reboots come far more often in the middle of a connection, where they can do harm.
-  if @rng.chance(if @hosts[side].end is none { habits.reboot / 30.0 } else { habits.reboot }) {
-    @hosts[side].table = listening_table(side, @hosts[side].table.settings)
-    (@hosts[side].booted_at, @hosts[side].first_fresh_serial) = (@now, @packets_sent)
-    @observe(side)
-  }
+  is_idle = @hosts[side].table.counts().connections == 0
+  if not @rng.chance(if is_idle { habits.reboot / 30.0 } else { habits.reboot }) { return }
 
+  @hosts[side] = Host { table: listening_table(side, @hosts[side].table.settings), booted_at: @now }
+  for at in side..@seats.size by 2 { @seats[at].first_fresh_serial = @packets_sent }
+  @observe_host(side)
+}
+
+fn World.act(edit self, at: Int, habits: Habits) {
+  Seat { local, peer, .. } = @seats[at]
   if @rng.chance(habits.flood) {
-    from = if @rng.chance(0.2) { peer } else { Endpoint { host: u32(@rng.between(2, 99)), port } }
-    to = Endpoint { host: u32(side), port }
-    @send(side, Packet { kind: :open, from, to, from_tag: @rng.next(), to_tag: 0 })
+    from = if @rng.chance(0.2) { peer } else { Endpoint { ..peer, host: u32(@rng.between(2, 99)) } }
+    @send(Packet { kind: :open, from, to: local, from_tag: @rng.next(), to_tag: 0 })
   }
 
-  if @rng.chance(habits.accept) and @hosts[side].table.accept() is some(connection) {
-    expect @hosts[side].connection is none  // Rule 2.
-    @hosts[side].connection = connection
+  if @rng.chance(habits.accept) and @table_at(at).accept() is some(connection) {
+    edit seat = @seats[@seat_of(at % 2, connection)]
+    expect seat.connection is none  // Rule 2.
+    seat.connection = connection
   }
 
-  if @hosts[side].connection is some(connection) {
-    @use(side, connection, habits)
+  if @seats[at].connection is some(connection) {
+    @use(at, connection, habits)
   } else if @rng.chance(habits.connect) {
-    (connection, open) = @hosts[side].table.connect(port, peer) catch _ { return }
-    @observe(side)
-    @hosts[side].connection = connection
-    @send(side, open)
+    (connection, open) = @table_at(at).connect(local.port, peer) catch _ { return }
+    @observe(at)
+    @seats[at].connection = connection
+    @send(open)
   }
 }
 
-fn World.use(edit self, side: Int, connection: Connection, habits: Habits) {
+fn World.use(edit self, at: Int, connection: Connection, habits: Habits) {
   if @rng.chance(habits.abort) {
-    @carry_out(side, Output { send: @hosts[side].table.abort(connection) })
+    @carry_out(at % 2, Output { send: @table_at(at).abort(connection) })
   } else if @rng.chance(habits.close) {
-    @send(side, @hosts[side].table.close(connection) catch _ { return })
-    @ends[@hosts[side].end else panic("it has just closed")].has_closed = true
+    @send(@table_at(at).close(connection) catch _ { return })
+    @ends[@seats[at].end else panic("it has just closed")].has_closed = true
   } else if @rng.chance(0.1) {
-    @send(side, @hosts[side].table.data_header(connection) catch _ { return })
+    @send(@table_at(at).data_header(connection) catch _ { return })
   } else if @rng.chance(0.05) {
-    @send(side, @hosts[side].table.receipt_header(connection) catch _ { return })
+    @send(@table_at(at).receipt_header(connection) catch _ { return })
   }
 }
 
@@ -248,12 +307,13 @@ fn World.run(edit self, time: Duration, habits: [Habits; 2]) {
     @now += step
     for side in 0..2 {
       @hosts[side].table.tick(@now - @hosts[side].booted_at)
-      @observe(side)
+      @observe_host(side)
       while @hosts[side].table.next_due() is some(output) { @carry_out(side, output) }
     }
 
     while @wire.next(@now) is some(marked) { @deliver(marked) }
-    for side in 0..2 { @act(side, habits[side]) }
+    for side in 0..2 { @maybe_reboot(side, habits[side]) }
+    for at in 0..@seats.size { @act(at, habits[at % 2]) }
   }
 }
 
@@ -273,7 +333,17 @@ fn World.draw_habits(edit self) -> Habits {
 test "the rules hold through loss, stragglers, reboots and floods" (seed: Int) {
   set_time_limit(120s)
 
-  var world = World.new(seed)
+  play(seed, 1)
+}
+
+test "they hold too when three pairs of ports compete for room" (seed: Int) {
+  set_time_limit(120s)
+
+  play(seed, port_pairs.size)
+}
+
+fn play(seed: Int, pairs: Int) {
+  var world = World.new(seed, pairs)
   for _ in 0..3 { world.run(10s, [world.draw_habits(), world.draw_habits()]) }
 
   // Rule 7: once the wire is mended and the applications close, nothing is left behind.
@@ -285,7 +355,8 @@ test "the rules hold through loss, stragglers, reboots and floods" (seed: Int) {
     expect counts.connections == 0 and counts.half_open == 0 and counts.quiet == 0
   }
 
-  // Rule 5: both then open at once, and get one connection, which closes cleanly.
+  // Rule 5: both then open at once on one pair, and get one connection, which closes cleanly.
+  world.seats.truncate(2)
   (ends, clean_closes) = (world.ends.size, world.clean_closes)
   eager = Habits { ..tidy, connect: 1.0 }
   world.run(200ms, [eager, eager])
