@@ -77,6 +77,7 @@ pub unique type Table {
   half_open: TinyRecords,
   quiet: TinyRecords,  // It has extra room for every link, so that ending one can't fail.
 }
+  claim @listening.size == 65_536 / 64
 
 // Takes all the memory that the table will ever use. The secret should be random, since whoever
 // knows it can forge packets.
@@ -99,10 +100,20 @@ pub fn Table.new(host: u32, secret: [u8; 16], settings: Settings) -> Table {
 // closed. It begins no connection until one quiet period has passed.
 pub fn Table.is_ready(self) -> Bool { @now >= @settings.quiet_period() }
 
-pub fn Table.listen(edit self, port: u16) { @listening[port / 64] |= u64(1) << (port % 64) }
+pub fn Table.listen(edit self, port: u16) {
+  claim every other: u16 {
+    @is_listening(other) == (other == port or (old self).is_listening(other))
+  }
+
+  @listening[port / 64] |= u64(1) << (port % 64)
+}
 
 // Connections that are already waiting for `accept` stay.
 pub fn Table.stop_listening(edit self, port: u16) {
+  claim every other: u16 {
+    @is_listening(other) == (other != port and (old self).is_listening(other))
+  }
+
   @listening[port / 64] &= ~(u64(1) << (port % 64))
 }
 

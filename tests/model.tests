@@ -3,7 +3,7 @@
 
 import conntable { Connection, Counts, Endpoint, Event, Kind, Output, Packet, Settings, Table }
 import random
-import ./plain { Did, News, Plain }
+import ./plain { Did, News, Plain, local_port }
 
 const peers = 8
 
@@ -25,6 +25,15 @@ type Pair {
   last_tags: [u64; peers] = [0; peers],  // The latest that each peer was offered or opened with.
 }
 
+// Each peer has others that differ from it only in their host, their port or our own port.
+fn endpoint(peer: u32) -> Endpoint { Endpoint { host: peer / 4, port: u16(peer / 2 % 2) } }
+
+fn peer_at(remote: Endpoint, port: u16) -> u32 {
+  4 * remote.host + 2 * u32(remote.port) + u32(port - 2)
+}
+
+fn peer_of(connection: Connection) -> u32 { peer_at(connection.peer(), connection.local_port()) }
+
 fn describe(event: Event) -> (Connection, News) {
   match event {
     :connected(connection) => (connection, :connected)
@@ -37,7 +46,8 @@ fn describe(event: Event) -> (Connection, News) {
 fn summarize(output: Output) -> (u32?, Did) {
   told = output.event.map(describe)
   connection = told.map(pair => pair.0) else output.deliver_to
-  peer = output.send?.to.host else connection.map(held => held.peer().host)
+  peer =
+    output.send.map(packet => peer_at(packet.to, packet.from.port)) else connection.map(peer_of)
   send = output.send.map(packet => (packet.kind, packet.from_tag, packet.to_tag))
   (peer, Did { send, news: told.map(pair => pair.1), delivers: output.deliver_to is not none })
 }
@@ -48,7 +58,7 @@ fn expect_same(output: Output, peer: u32, expected: Did) {
 }
 
 fn Pair.receive(edit self, peer: u32, kind: Kind, theirs: u64, ours: u64) {
-  (from, to) = (Endpoint { host: peer, port: 1 }, Endpoint { host: 99, port: 2 })
+  (from, to) = (endpoint(peer), Endpoint { host: 99, port: local_port(peer) })
   output = @table.receive(Packet { kind, from, to, from_tag: theirs, to_tag: ours })
   new_tag = output.send?.from_tag else 0
   expect_same(output, peer, @model.receive(peer, kind, theirs, ours, new_tag))
@@ -62,7 +72,7 @@ fn Pair.hand_over(edit self, connection: Connection) {
 }
 
 fn Pair.connect(edit self, peer: u32) {
-  (connection, open) = @table.connect(2, Endpoint { host: peer, port: 1 }) catch refusal {
+  (connection, open) = @table.connect(local_port(peer), endpoint(peer)) catch refusal {
     expect @model.refusal(peer) == refusal
     return
   }
@@ -75,12 +85,12 @@ fn Pair.connect(edit self, peer: u32) {
 
 fn Pair.accept(edit self) {
   connection = @table.accept()
-  expect connection.map(held => held.peer().host) == @model.accept()
+  expect connection.map(peer_of) == @model.accept()
   if connection is some(held) { @hand_over(held) }
 }
 
 fn Pair.end(edit self, peer: u32, is_abort: Bool) {
-  connection = @handed_over.last_where(held => held.peer().host == peer) else return
+  connection = @handed_over.last_where(held => peer_of(held) == peer) else return
   at = @model.find(peer)
   if at is some(index) and @model.full[index].is_handed_over {
     expect @table.state(connection) == @model.full[index].state
@@ -110,9 +120,14 @@ fn Pair.pass(edit self, time: Duration) {
   expect done.sorted_by(pair => pair.0) == @model.tick(@table.now).sorted_by(pair => pair.0)
 }
 
-fn Pair.listen(edit self, is_listening: Bool) {
-  if is_listening { @table.listen(2) } else { @table.stop_listening(2) }
-  @model.is_listening = is_listening
+fn Pair.listen(edit self, port: u16, is_listening: Bool) {
+  if is_listening {
+    @table.listen(port)
+    @model.listening.add(port)
+  } else {
+    @table.stop_listening(port)
+    _ = @model.listening.swap_remove(port)
+  }
 }
 
 test "the table agrees with its plain version" (seed: Int, secret: [u8; 16]) {
@@ -131,7 +146,7 @@ test "the table agrees with its plain version" (seed: Int, secret: [u8; 16]) {
       65..=69 => pair.connect(peer)
       70..=73 => pair.accept()
       74..=85 => pair.end(peer, rng.chance(0.1))
-      86..=88 => pair.listen(rng.chance(0.9))
+      86..=88 => pair.listen(local_port(peer), rng.chance(0.9))
       else => pair.pass(rng.below(if rng.chance(0.1) { 150 } else { 8 }) * 1ms)
     }
 

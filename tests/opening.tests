@@ -44,6 +44,15 @@ test "only a port that's listening takes connections" (port: u16, other: u16) {
   expect client.state(ours) is none and server.counts().half_open == 0
 }
 
+test "listening on a port, or stopping, leaves every other port as it was" {
+  var server = new_table(2)
+  for port in 0..65_536 by 3 { server.listen(u16(port)) }
+  for port in 0..65_536 by 5 { server.stop_listening(u16(port)) }
+  for port in 0..65_536 {
+    expect server.is_listening(u16(port)) == (port % 3 == 0 and port % 5 != 0)
+  }
+}
+
 test "a packet for another host is ignored" {
   var client = new_table(1), server = new_server()
   (_, open) = client.connect(5000, Endpoint { host: 3, port: 80 })

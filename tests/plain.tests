@@ -1,7 +1,10 @@
 // A plain version of the table, which keeps everything in lists and searches them from the start.
-// It has one local port, so a flow is just a peer's host, and it's told each tag that it issues.
+// A flow is just a number, here called a peer, and it's told each tag that it issues.
 
 import conntable { Kind, Settings, State }
+
+// The two local ports share a word of the table's bit set.
+pub fn local_port(peer: u32) -> u16 { u16(2 + peer % 2) }
 
 pub type News = connected | peer_closed | closed | refused | reset | timed_out
 
@@ -27,7 +30,7 @@ pub data Full {
 pub data Plain {
   settings: Settings,
   now: Duration = 0s,
-  is_listening: Bool = false,
+  listening: Set<u16> = Set(),
   full: List<Full> = [],
   half_open: List<Tiny> = [],
   quiet: List<Tiny> = [],
@@ -184,8 +187,9 @@ pub fn Plain.receive(
 
   if @now < @period() { return reset }
   known = @half_open.first_where(tiny => tiny.peer == peer)?.tag
+  is_listening = @listening.has(local_port(peer))
   if kind is :open {
-    if not @is_listening { return Did { send: (:refuse, ours, theirs) } }
+    if not is_listening { return Did { send: (:refuse, ours, theirs) } }
     @half_open.retain(tiny => tiny.peer != peer)
     @half_open.push(Tiny { peer, tag: known else new_tag, since: @now })
     if @half_open.size > @settings.max_half_open { _ = @half_open.remove(0) }
@@ -195,9 +199,9 @@ pub fn Plain.receive(
   if kind is :reset and known == ours { @half_open.retain(tiny => tiny.peer != peer) }
   if kind != :confirm or known != ours { return reset }
   is_crowded = not @has_room() or @full.count(full => not full.is_handed_over) >= @settings.backlog
-  if @is_listening and is_crowded { return Did {} }
+  if is_listening and is_crowded { return Did {} }
   @half_open.retain(tiny => tiny.peer != peer)
-  if not @is_listening { return reset }
+  if not is_listening { return reset }
   next_send = @now + @settings.keepalive
   @full.push(Full {
     peer,
