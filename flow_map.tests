@@ -62,3 +62,15 @@ test "runs of hosts or ports are spread evenly" (seed: [u64; 2]) {
 
   expect loads.all(load => load <= 16)
 }
+
+test "flows that were chosen to collide under one seed don't under another" (seed: [u64; 2]) {
+  known = FlowMap<u8>.new(1, seed, 0)
+  colliding =
+    List.filled_by(8000, n => u16(n)).filter(port => known.hash(flow_to(port)).mul_high(100) == 0)
+  for word in 0..2 {
+    var other_seed = seed
+    other_seed[word] ^= 0x0123_4567_89ab_cdef
+    other = FlowMap<u8>.new(1, other_seed, 0)
+    expect Set.of(colliding.map(port => other.hash(flow_to(port)).mul_high(100))).size >= 10
+  }
+}
