@@ -40,3 +40,14 @@ test "a renewed record is the last to go" {
   records.advance(1200ms)
   expect records.ports() == [1]
 }
+
+test "rounding to milliseconds never cuts a lifetime short, and adds less than two" {
+  (start, lifetime) = (each(0us, 1us, 500us, 999us), each(1us, 999us, 1ms, 1001us, 1999us))
+  var records = TinyRecords.new(1, lifetime, [1, 2])
+  records.advance(start)
+  records.add(flow_to(1), 7)
+  records.advance(start + lifetime)
+  expect records.ports() == [1]
+  records.advance(start + lifetime + 1999us)
+  expect records.ports() == []
+}

@@ -70,6 +70,15 @@ test "neither end can reuse the ports until the quiet period is over" {
   expect answer(edit server, open).kind == :offer
 }
 
+test "a quiet period that isn't a whole number of milliseconds is served in full" {
+  settings = Settings { ..small, max_packet_lifetime: 1_000_250us }
+  var client = new_table(1, settings), server = new_server(settings)
+  pass(edit client, each(0us, 499us, 500us))
+  _ = client.abort(establish(edit client, edit server).0)
+  pass(edit client, settings.quiet_period())
+  expect client.connect(5000, server_end) fails :quiet
+}
+
 test "with max_quiet reached, connections can still end but can't begin" {
   var client = new_table(1, Settings { ..small, max_quiet: 1 }), server = new_server()
   var connections = [u16(1), 2, 3, 4].map(port => establish(edit client, edit server, port).0)
