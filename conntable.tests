@@ -8,8 +8,7 @@ pub fn holding(table: Table, local_port: u16, peer: Endpoint) -> Holding {
   if table.half_open.find(flow) is not none { :half_open } else { :nothing }
 }
 
-// Empty stores have nothing to differ in but their seeds.
-test "each store's hash is seeded from the secret" {
+test "each store's hash is seeded from the secret" (secret: [u8; 16]) {
   settings = Settings {
     max_packet_lifetime: 1s,
     max_connections: 1,
@@ -17,9 +16,8 @@ test "each store's hash is seeded from the secret" {
     max_quiet: 1,
   }
 
-  (table, twin) = (Table(1, [1; 16], settings), Table(1, [1; 16], settings))
-  other = Table(1, [2; 16], settings)
-  expect table.links == twin.links and table.links != other.links
-  expect table.half_open == twin.half_open and table.half_open != other.half_open
-  expect table.quiet == twin.quiet and table.quiet != other.quiet
+  table = Table(1, secret, settings)
+  seed = tags.hash_seed(secret)
+  expect flow_map.seed_of(table.links) == seed
+  expect tiny.seed_of(table.half_open) == seed and tiny.seed_of(table.quiet) == seed
 }

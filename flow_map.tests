@@ -4,6 +4,8 @@ type Step = toggle(Port, u8) | toggle_queued(Port)
 
 fn flow_to(port: u16) -> Flow { Flow { peer_host: 1, peer_port: 2, local_port: port } }
 
+pub fn seed_of<T: Plain>(map: FlowMap<T>) -> [u64; 2] { map.seed }
+
 fn FlowMap.queue(self) -> List<u16> {
   var ports = List<u16>(), slot = @front
   while slot != no_slot {
