@@ -10,17 +10,57 @@ import ./packet { Tag }
 pub const longest_lifetime = 49 * 24h
 
 // The tag is in halves, since a u64's alignment would add 4 bytes of padding to each entry.
-type Record { tag_high: u32, tag_low: u32, born_ms: u32 }
+type Record { tag_high: u32, tag_low: u32, born_ms: u32, born: ProofOnly<Duration> }
 
-pub type TinyRecords { records: FlowMap<Record>, lifetime_ms: Int, now_ms: Int = 0 }
+pub type TinyRecords {
+  records: FlowMap<Record>,
+  lifetime_ms: Int,
+  now_ms: Int = 0,
+  // The exact times, which the claims are about.
+  pub readonly lifetime: ProofOnly<Duration>,
+  pub readonly now: ProofOnly<Duration> = proof_only(0s),
+}
+  claim @lifetime_ms * 1000 >= @lifetime.micros() and @now >= 0s and @now_ms == @now.ms()
+  claim every flow: Flow {
+    if @records.get(flow) is some(held) {
+      held.is_queued
+        and 0s <= held.value.born <= @now
+        and held.value.born_ms == u32.wrap(held.value.born.ms())
+    }
+  }
+  claim every pub method { @lifetime == old @lifetime }
+  claim every pub method except [advance] { @now == old @now }
+
+// What a record stands for.
+pub data Kept { tag: Tag, since: Duration }
+
+pub spec fn TinyRecords.get(self, flow: Flow) -> Kept? {
+  record = (try @records.get(flow)).value
+  Kept { tag: whole_tag(record.tag_high, record.tag_low), since: record.born }
+}
+
+spec fn whole_tag(high: u32, low: u32) -> Tag { u64(high) * (1 << 32) + low }
+
+// The flow whose record is in a slot, if any is.
+pub spec fn TinyRecords.flow_in(self, slot: Slot) -> Flow? {
+  if @records.is_live(slot) { @records.flow_at(slot) } else { none }
+}
+
+pub spec fn TinyRecords.differs_only_at(self, other: TinyRecords, changed: Flow) -> Bool {
+  every flow: Flow { flow == changed or @get(flow) == other.get(flow) }
+}
 
 pub fn TinyRecords.new(capacity: Size, lifetime: Duration, seed: [u64; 2]) -> TinyRecords {
   require 0s < lifetime <= longest_lifetime
 
-  blank = Record { tag_high: 0, tag_low: 0, born_ms: 0 }
+  claim result.lifetime == lifetime and result.now == 0s
+  claim every flow: Flow { result.get(flow) is none }
+
+  blank = Record { tag_high: 0, tag_low: 0, born_ms: 0, born: proof_only(0s) }
   TinyRecords {
     records: FlowMap.new(capacity, seed, blank),
     lifetime_ms: lifetime.round_up(1ms).ms(),
+    lifetime: proof_only(lifetime),
   }
 }
 
@@ -28,9 +68,16 @@ pub fn TinyRecords.count(self) -> Size { @records.size }
 
 pub fn TinyRecords.is_full(self) -> Bool { @records.is_full() }
 
-pub fn TinyRecords.find(self, flow: Flow) -> Slot? { @records.find(flow) }
+pub fn TinyRecords.find(self, flow: Flow) -> Slot? {
+  claim (result is none) == (@get(flow) is none)
+  claim if result is some(slot) { @flow_in(slot) == flow }
+
+  @records.find(flow)
+}
 
 pub fn TinyRecords.tag_at(self, slot: Slot) -> Tag {
+  claim if @flow_in(slot) is some(flow) { @get(flow)?.tag == result }
+
   record = @records.at(slot)
   (u64(record.tag_high) << 32) | u64(record.tag_low)
 }
@@ -38,19 +85,44 @@ pub fn TinyRecords.tag_at(self, slot: Slot) -> Tag {
 // Adds a record for a flow that has none.
 pub fn TinyRecords.add(edit self, flow: Flow, tag: Tag) {
   require not @is_full()
+  proved require @get(flow) is none
 
-  record = Record { tag_high: u32(tag >> 32), tag_low: u32.wrap(tag), born_ms: u32.wrap(@now_ms) }
+  claim @get(flow) == Kept { tag, since: @now } and @differs_only_at(old self, flow)
+
+  record = Record {
+    tag_high: u32(tag >> 32),
+    tag_low: u32.wrap(tag),
+    born_ms: u32.wrap(@now_ms),
+    born: @now,
+  }
+
   @records.enqueue(@records.add(flow, record))
 }
 
 // Starts a record's lifetime again, which also makes it the newest.
 pub fn TinyRecords.renew(edit self, slot: Slot) {
+  proved require @flow_in(slot) is not none
+
+  claim @flow_in(slot) == (old self).flow_in(slot)
+  claim if @flow_in(slot) is some(flow) {
+    @get(flow)?.tag == (old self).get(flow)?.tag
+      and @get(flow)?.since == @now
+      and @differs_only_at(old self, flow)
+  }
+
   @records.at(slot).born_ms = u32.wrap(@now_ms)
+  @records.at(slot).born = @now
   @records.dequeue(slot)
   @records.enqueue(slot)
 }
 
 pub fn TinyRecords.remove(edit self, slot: Slot) {
+  proved require @flow_in(slot) is not none
+
+  claim if (old self).flow_in(slot) is some(flow) {
+    @get(flow) is none and @differs_only_at(old self, flow)
+  }
+
   @records.dequeue(slot)
   @records.remove(slot)
 }
@@ -58,13 +130,23 @@ pub fn TinyRecords.remove(edit self, slot: Slot) {
 pub fn TinyRecords.remove_oldest(edit self) {
   require @count() > 0
 
+  claim every flow: Flow { @get(flow) is none or @get(flow) == (old self).get(flow) }
+
   @remove(@records.first_queued() else panic("every record is in the queue"))
 }
 
 // Moves the clock forward, and forgets the records that are older than their lifetime.
 pub fn TinyRecords.advance(edit self, now: Duration) {
+  proved require now >= @now
+
+  claim @now == now
+  claim @has_only_expired(old self, now)
+
   elapsed_ms = now.ms() - @now_ms
   while @records.first_queued() is some(oldest) {
+    invariant @now == old @now and @lifetime == old @lifetime
+    invariant @has_only_expired(old self, now)
+
     // Every record was within its lifetime before this call, so its age then fits in 32 bits,
     // however far the clock has jumped since.
     age_before = u32.wrap(@now_ms) -% @records.at(oldest).born_ms
@@ -73,4 +155,15 @@ pub fn TinyRecords.advance(edit self, now: Duration) {
   }
 
   @now_ms = now.ms()
+  @now = proof_only(now)
+}
+
+// Every record is as it was before, unless it's gone because its whole lifetime has passed.
+pub spec fn TinyRecords.has_only_expired(self, before: TinyRecords, now: Duration) -> Bool {
+  every flow: Flow {
+    @get(flow) == before.get(flow)
+      or (@get(flow) is none
+        and before.get(flow) is some(kept)
+        and now.micros() - kept.since.micros() > before.lifetime.micros())
+  }
 }
