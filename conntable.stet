@@ -12,6 +12,8 @@ import ./tags { TagSource }
 import ./timers { Timers }
 import ./tiny { TinyRecords }
 
+part rules
+
 pub type Endpoint = packet.Endpoint
 pub type Kind = packet.Kind
 pub type Packet = packet.Packet
@@ -78,6 +80,12 @@ pub unique type Table {
   quiet: TinyRecords,  // It has extra room for every link, so that ending one can't fail.
 }
   claim @listening.size == 65_536 / 64
+  claim @half_open.now == @now
+    and @quiet.now == @now
+    and @quiet.lifetime == @settings.quiet_period()
+  claim every flow: Flow { @is_in_order(flow) }
+  claim @timers.is_valid()
+  claim every slot: Slot { @timers.due_of(slot) is none or @links.is_live(slot) }
 
 // Takes all the memory that the table will ever use. The secret should be random, since whoever
 // knows it can forge packets.
@@ -125,7 +133,13 @@ pub fn Table.is_listening(self, port: u16) -> Bool {
 // `ended` event will say how it went.
 pub fn Table.connect(edit self, local_port: u16, peer: Endpoint) -> (Connection, Packet)
     fails ConnectError {
+  spec wanted = Flow { peer_host: peer.host, peer_port: peer.port, local_port }
+
   claim never allocates
+
+  // Rule 3: it takes no other connection's place.
+  claim @leaves_others_alone(old self, wanted)
+  claim if fails { identical(self, old self) }
 
   flow = Flow { peer_host: peer.host, peer_port: peer.port, local_port }
   if not @is_ready() { fail ConnectError.starting }
@@ -145,6 +159,8 @@ pub fn Table.accept(edit self) -> Connection? {
   claim if result is some(accepted) {
     (old @links).at(accepted.slot).is_queued and not @links.at(accepted.slot).is_queued
   }
+
+  claim if result is some(accepted) { @leaves_others_alone(old self, accepted.flow) }
 
   slot = try @links.first_queued()
   @links.dequeue(slot)
@@ -167,6 +183,7 @@ pub fn Table.receipt_header(self, connection: Connection) -> Packet fails UseErr
 // A close can overtake data, so wait until the peer has acknowledged all of yours.
 pub fn Table.close(edit self, connection: Connection) -> Packet fails UseError {
   claim never allocates
+  claim @leaves_others_alone(old self, connection.flow)
 
   slot = @sending_slot(connection)
   @links.at(slot).close(@now, @settings)
@@ -177,6 +194,7 @@ pub fn Table.close(edit self, connection: Connection) -> Packet fails UseError {
 // Ends a connection at once, with no event. Returns a reset to send, if there's a peer to tell.
 pub fn Table.abort(edit self, connection: Connection) -> Packet? {
   claim never allocates
+  claim @leaves_others_alone(old self, connection.flow)
 
   @abandon(try @slot_of(connection))
 }
@@ -251,6 +269,9 @@ pub fn Table.receive(edit self, incoming: Packet) -> Output {
       and result.deliver_to is none
   }
 
+  // Rule 3: whatever its tags, a packet does nothing to a connection on any other ports.
+  claim @leaves_others_alone(old self, flow_of(incoming))
+
   // What the application is told is about the connection that the packet was addressed to.
   claim if result.deliver_to is some(connection) { connection.tag == incoming.to_tag }
   claim if result.event
@@ -286,11 +307,10 @@ pub fn Table.receive(edit self, incoming: Packet) -> Output {
 // Whether a packet has the tag that we gave its flow, and the peer's too if we've taken one.
 spec fn Table.was_expecting(self, incoming: Packet) -> Bool {
   flow = flow_of(incoming)
-  if @links.find(flow) is some(slot) {
-    held = @links.at(slot)
+  if @links.get(flow)?.value is some(held) {
     incoming.to_tag == held.tag and (held.state is :opening or incoming.from_tag == held.peer_tag)
   } else {
-    @half_open.find(flow) is some(slot) and incoming.to_tag == @half_open.tag_at(slot)
+    @half_open.get(flow)?.tag == incoming.to_tag
   }
 }
 
@@ -318,6 +338,8 @@ fn flow_of(incoming: Packet) -> Flow {
 }
 
 fn Table.hear(edit self, slot: Slot, incoming: Packet) -> Output {
+  proved require @links.is_live(slot)
+
   was_due = @links.at(slot).due
   reaction = @links.at(slot).hear(incoming, @now, @settings)
 
@@ -331,8 +353,10 @@ fn Table.hear(edit self, slot: Slot, incoming: Packet) -> Output {
   event = @event_for(slot, change)
 
   // After a refusal or a reset the peer has nothing left, so there's nobody to stay quiet for.
-  if change is :ended(:closed) { @quiet.add(@links.flow_at(slot), @links.at(slot).tag) }
-  if change is :ended(_) { @release(slot) }
+  if change is :ended(ending) {
+    @release(slot, quiet_tag: if ending is :closed { @links.at(slot).tag } else { none })
+  }
+
   Output { send, event, deliver_to }
 }
 
@@ -349,23 +373,38 @@ fn Table.event_for(self, slot: Slot, change: Change) -> Event? {
 
 // Ends a link without its peer's agreement, and returns the reset that says so.
 fn Table.abandon(edit self, slot: Slot) -> Packet? {
-  var reset: Packet? = none
-  if @links.at(slot).has_peer() {
-    reset = @packet_from(slot, :reset)
-    @quiet.add(@links.flow_at(slot), no_tag)
-  }
+  proved require @links.is_live(slot)
 
-  @release(slot)
+  reset = if @links.at(slot).has_peer() { @packet_from(slot, :reset) } else { none }
+  @release(slot, quiet_tag: if reset is none { none } else { no_tag })
   reset
 }
 
 fn Table.add_link(edit self, flow: Flow, added: Link) -> Slot {
+  proved require @links.get(flow) is none
+    and @half_open.get(flow) is none
+    and @quiet.get(flow) is none
+  proved require @tags.has_used(flow, added.tag)
+
+  claim @links.is_live(result) and @links.flow_at(result) == flow
+  claim identical(@links.get(flow)?.value, some(added))
+  claim @leaves_others_alone(old self, flow)
+
   slot = @links.add(flow, added)
+  if added.is_queued { @links.enqueue(slot) }
   @timers.add(slot, added.due)
   slot
 }
 
-fn Table.release(edit self, slot: Slot) {
+// Frees a link's slot. Given a tag, it leaves a quiet record that has it.
+fn Table.release(edit self, slot: Slot, quiet_tag: Tag?) {
+  spec released = (old @links).flow_at(slot)
+  proved require @links.is_live(slot)
+
+  claim @links.get(released) is none and @leaves_others_alone(old self, released)
+  claim @quiet.get(released)?.since == if quiet_tag is none { none } else { some(@now) }
+
+  if quiet_tag is some(tag) { @quiet.add(@links.flow_at(slot), tag) }
   if @links.at(slot).is_queued { @links.dequeue(slot) }
   @timers.remove(slot)
   @links.remove(slot)
@@ -390,6 +429,8 @@ fn Table.answer_stranger(self, slot: Slot, incoming: Packet) -> Packet? {
 // A half-open record keeps nothing from an open, so an old open can't disturb a new handshake.
 // It never resends its offer either, which would multiply a flood of opens with forged senders.
 fn Table.answer_open(edit self, flow: Flow, open: Packet) -> Packet? {
+  proved require @links.get(flow) is none and @quiet.get(flow) is none
+
   if not @is_listening(flow.local_port) { return open.reply(:refuse) }
 
   if @half_open.find(flow) is some(slot) {
@@ -406,6 +447,8 @@ fn Table.answer_open(edit self, flow: Flow, open: Packet) -> Packet? {
 fn offer(open: Packet, tag: Tag) -> Packet { Packet { ..open.reply(:offer), from_tag: tag } }
 
 fn Table.answer_confirm(edit self, flow: Flow, confirm: Packet) -> Packet? {
+  proved require @links.get(flow) is none and @quiet.get(flow) is none
+
   slot = @half_open.find(flow) else return confirm.reply(:reset)
   if @half_open.tag_at(slot) != confirm.to_tag { return confirm.reply(:reset) }
   if not @is_listening(flow.local_port) {
@@ -417,7 +460,7 @@ fn Table.answer_confirm(edit self, flow: Flow, confirm: Packet) -> Packet? {
   if @links.queue_size >= @settings.backlog or not @has_room() { return none }
 
   @half_open.remove(slot)
-  @links.enqueue(@add_link(flow, Link.queued(confirm.to_tag, confirm.from_tag, @now, @settings)))
+  _ = @add_link(flow, Link.queued(confirm.to_tag, confirm.from_tag, @now, @settings))
   confirm.reply(:ack)
 }
 
