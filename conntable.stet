@@ -84,8 +84,18 @@ pub unique type Table {
     and @quiet.now == @now
     and @quiet.lifetime == @settings.quiet_period()
   claim every flow: Flow { @is_in_order(flow) }
+  claim every flow: Flow {
+    @now >= @settings.quiet_period() or (@links.get(flow) is none and @half_open.get(flow) is none)
+  }
   claim @timers.is_valid()
   claim every slot: Slot { @timers.due_of(slot) is none or @links.is_live(slot) }
+  // Rules 1 and 2: a tag passes through its stages once. So none is used again on its flow after
+  // its connection is over, and no handshake enters the queue twice.
+  claim every pub method { @only_went_forward(old self) }
+  claim every pub method { @keeps_peers(old self) }
+  claim every pub method except [connect, accept] { @handed_over_only(old self, none) }
+  // A quiet period is never cut short.
+  claim every pub method { @keeps_quiet(old self) }
 
 // Takes all the memory that the table will ever use. The secret should be random, since whoever
 // knows it can forge packets.
@@ -141,6 +151,22 @@ pub fn Table.connect(edit self, local_port: u16, peer: Endpoint) -> (Connection,
   claim @leaves_others_alone(old self, wanted)
   claim if fails { identical(self, old self) }
 
+  // Rules 1 and 2: no earlier connection on these ports had its tag.
+  claim if succeeds {
+    (old self).stage(wanted, result.0.tag) is :unborn | :half_open
+      and @stage(wanted, result.0.tag) is :handed_over
+      and result.0.flow == wanted
+      and result.1.from_tag == result.0.tag
+      and result.1.kind is :open
+  }
+
+  // It's refused while the table is new or the ports are taken, and otherwise only if it's full.
+  claim succeeds
+    == (old @now >= @settings.quiet_period()
+      and (old @links).get(wanted) is none
+      and (old @quiet).get(wanted) is none
+      and (old self).has_room())
+
   flow = Flow { peer_host: peer.host, peer_port: peer.port, local_port }
   if not @is_ready() { fail ConnectError.starting }
   if @links.find(flow) is not none { fail ConnectError.in_use }
@@ -160,7 +186,14 @@ pub fn Table.accept(edit self) -> Connection? {
     (old @links).at(accepted.slot).is_queued and not @links.at(accepted.slot).is_queued
   }
 
-  claim if result is some(accepted) { @leaves_others_alone(old self, accepted.flow) }
+  // Rule 2: the connection moves on from the queue, and no other does.
+  claim if result is some(accepted) {
+    (old self).stage(accepted.flow, accepted.tag) is :queued
+      and @stage(accepted.flow, accepted.tag) is :handed_over
+      and @leaves_others_alone(old self, accepted.flow)
+  } else {
+    identical(self, old self)
+  }
 
   slot = try @links.first_queued()
   @links.dequeue(slot)
@@ -195,12 +228,15 @@ pub fn Table.close(edit self, connection: Connection) -> Packet fails UseError {
 pub fn Table.abort(edit self, connection: Connection) -> Packet? {
   claim never allocates
   claim @leaves_others_alone(old self, connection.flow)
+  claim @stage(connection.flow, connection.tag) is not :queued | :handed_over
 
   @abandon(try @slot_of(connection))
 }
 
 // Returns none once the connection has ended.
 pub fn Table.state(self, connection: Connection) -> State? {
+  claim (result is not none) == (@stage(connection.flow, connection.tag) is :queued | :handed_over)
+
   @links.at(try @slot_of(connection)).state
 }
 
@@ -232,7 +268,23 @@ pub fn Table.tick(edit self, now: Duration) {
 pub fn Table.next_due(edit self) -> Output? {
   claim never allocates
 
+  // Rule 3: the clock only ends a connection whose own deadline has come.
+  claim every flow: Flow {
+    if (old @links).get(flow) is some(was) and was.value.due > @now { @links.get(flow) is not none }
+  }
+
+  // Rule 7: no connection that's due is passed over.
+  claim every flow: Flow {
+    if result is none and @links.get(flow) is some(held) { held.value.due > @now }
+  }
+
   while @timers.earliest() is some(timer) and timer.due <= @now {
+    invariant @only_went_forward(old self) and @keeps_peers(old self)
+    invariant @handed_over_only(old self, none)
+    invariant every flow: Flow {
+      @links.get(flow)?.value.due == (old @links).get(flow)?.value.due
+    }
+
     slot = timer.slot
     alarm = @links.at(slot).ring(@now, @settings)
     @timers.move(slot, @links.at(slot).due)
@@ -252,11 +304,18 @@ pub fn Table.next_due(edit self) -> Output? {
 
 // Returns a time before which `next_due` has nothing to return, for an event loop to sleep until.
 // Any other call may bring it forward.
-pub fn Table.next_deadline(self) -> Duration? { @timers.earliest()?.due }
+pub fn Table.next_deadline(self) -> Duration? {
+  claim every flow: Flow {
+    if @links.get(flow) is some(held) { result is some(deadline) and deadline <= held.value.due }
+  }
+
+  @timers.earliest()?.due
+}
 
 // Takes a packet from the wire. Any packet is allowed, however old, repeated or forged.
 pub fn Table.receive(edit self, incoming: Packet) -> Output {
   spec is_stranger = not (old self).was_expecting(incoming)
+  spec was = (old self).stage(flow_of(incoming), incoming.to_tag)
 
   claim never allocates
 
@@ -273,10 +332,26 @@ pub fn Table.receive(edit self, incoming: Packet) -> Output {
   claim @leaves_others_alone(old self, flow_of(incoming))
 
   // What the application is told is about the connection that the packet was addressed to.
-  claim if result.deliver_to is some(connection) { connection.tag == incoming.to_tag }
-  claim if result.event
-      is some(:connected(connection) | :peer_closed(connection) | :ended(connection, _)) {
-    connection.tag == incoming.to_tag
+  claim if result.deliver_to is some(connection) {
+    (old self).is_addressed_to(incoming, connection)
+  }
+
+  claim if result.event is some(event) { (old self).is_addressed_to(incoming, event.connection()) }
+
+  // Rule 1: a packet for a connection that's over changes nothing, unless it's an open.
+  claim if was is :over and incoming.kind is not :open { identical(self, old self) }
+
+  // Rule 1: once a reset has reached a half-open connection, no confirm can complete it.
+  claim if was is :half_open and incoming.kind is :reset and incoming.to.host == @host {
+    @stage(flow_of(incoming), incoming.to_tag) is :over
+  }
+
+  // Rule 2: only a confirm puts a connection in the queue, and it uses up its half-open record.
+  claim every tag: Tag {
+    if @stage(flow_of(incoming), tag) is :queued
+        and (old self).stage(flow_of(incoming), tag) is not :queued {
+      incoming.kind is :confirm and tag == incoming.to_tag and was is :half_open
+    }
   }
 
   if incoming.to.host != @host { return Output {} }
@@ -384,7 +459,7 @@ fn Table.add_link(edit self, flow: Flow, added: Link) -> Slot {
   proved require @links.get(flow) is none
     and @half_open.get(flow) is none
     and @quiet.get(flow) is none
-  proved require @tags.has_used(flow, added.tag)
+  proved require @tags.has_used(flow, added.tag) and @is_ready()
 
   claim @links.is_live(result) and @links.flow_at(result) == flow
   claim identical(@links.get(flow)?.value, some(added))
@@ -429,7 +504,7 @@ fn Table.answer_stranger(self, slot: Slot, incoming: Packet) -> Packet? {
 // A half-open record keeps nothing from an open, so an old open can't disturb a new handshake.
 // It never resends its offer either, which would multiply a flood of opens with forged senders.
 fn Table.answer_open(edit self, flow: Flow, open: Packet) -> Packet? {
-  proved require @links.get(flow) is none and @quiet.get(flow) is none
+  proved require @is_ready() and @links.get(flow) is none and @quiet.get(flow) is none
 
   if not @is_listening(flow.local_port) { return open.reply(:refuse) }
 
@@ -447,7 +522,7 @@ fn Table.answer_open(edit self, flow: Flow, open: Packet) -> Packet? {
 fn offer(open: Packet, tag: Tag) -> Packet { Packet { ..open.reply(:offer), from_tag: tag } }
 
 fn Table.answer_confirm(edit self, flow: Flow, confirm: Packet) -> Packet? {
-  proved require @links.get(flow) is none and @quiet.get(flow) is none
+  proved require @is_ready() and @links.get(flow) is none and @quiet.get(flow) is none
 
   slot = @half_open.find(flow) else return confirm.reply(:reset)
   if @half_open.tag_at(slot) != confirm.to_tag { return confirm.reply(:reset) }

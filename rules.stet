@@ -31,3 +31,68 @@ spec fn Table.leaves_alone(self, before: Table, flow: Flow) -> Bool {
 spec fn Table.leaves_others_alone(self, before: Table, changed: Flow) -> Bool {
   every flow: Flow { flow == changed or @leaves_alone(before, flow) }
 }
+
+// How far a flow's connection with one tag has come, in order. A `connect` skips the queue.
+internal type Stage = unborn | half_open | queued | handed_over | over
+
+internal spec fn Table.stage(self, flow: Flow, tag: Tag) -> Stage {
+  if @links.get(flow)?.value is some(held) and held.tag == tag {
+    if held.is_queued { :queued } else { :handed_over }
+  } else if @half_open.get(flow)?.tag == tag {
+    :half_open
+  } else if @tags.has_used(flow, tag) {
+    :over
+  } else {
+    :unborn
+  }
+}
+
+internal spec fn Table.only_went_forward(self, before: Table) -> Bool {
+  every flow: Flow {
+    every tag: Tag { Int(@stage(flow, tag)) >= Int(before.stage(flow, tag)) }
+  }
+}
+
+// Whether every connection that the application now has, it had before, apart from one.
+spec fn Table.handed_over_only(self, before: Table, new: Connection?) -> Bool {
+  every flow: Flow {
+    if @links.get(flow)?.value is some(held) and not held.is_queued {
+      before.stage(flow, held.tag) is :handed_over or new?.flow == flow
+    }
+  }
+}
+
+// Whether each connection that had a peer, and hasn't ended, has the same one.
+spec fn Table.keeps_peers(self, before: Table) -> Bool {
+  every flow: Flow {
+    if before.links.get(flow)?.value is some(was) and @links.get(flow)?.value is some(held) {
+      held.tag == was.tag
+        and (if was.has_peer() { held.has_peer() and held.peer_tag == was.peer_tag })
+    }
+  }
+}
+
+// Whether each quiet record is still there, unless its whole period has passed.
+spec fn Table.keeps_quiet(self, before: Table) -> Bool {
+  every flow: Flow {
+    if before.quiet.get(flow) is some(kept) {
+      @quiet.get(flow) == kept
+        or @now.micros() - kept.since.micros() > before.settings.quiet_period().micros()
+    }
+  }
+}
+
+spec fn Event.connection(self) -> Connection {
+  match self {
+    :connected(connection) | :peer_closed(connection) | :ended(connection, _) => connection
+  }
+}
+
+// Whether a packet has the ports and the tags of a connection that the application holds.
+spec fn Table.is_addressed_to(self, incoming: Packet, connection: Connection) -> Bool {
+  incoming.to.host == @host
+    and connection.flow == flow_of(incoming)
+    and connection.tag == incoming.to_tag
+    and @stage(connection.flow, connection.tag) is :handed_over
+    and @was_expecting(incoming)
+}
