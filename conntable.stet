@@ -203,12 +203,16 @@ pub fn Table.accept(edit self) -> Connection? {
 
 // Returns the packet to put in front of the transport's data.
 pub fn Table.data_header(self, connection: Connection) -> Packet fails UseError {
+  claim if succeeds { @is_sent_by(result, connection) }
+
   @packet_from(@sending_slot(connection), :data)
 }
 
 // Returns the packet to put in front of the transport's answer to data, such as an acknowledgment.
 // Unlike data, that can be sent after we've closed.
 pub fn Table.receipt_header(self, connection: Connection) -> Packet fails UseError {
+  claim if succeeds { @is_sent_by(result, connection) }
+
   @packet_from(@connected_slot(connection), :receipt)
 }
 
@@ -217,6 +221,7 @@ pub fn Table.receipt_header(self, connection: Connection) -> Packet fails UseErr
 pub fn Table.close(edit self, connection: Connection) -> Packet fails UseError {
   claim never allocates
   claim @leaves_others_alone(old self, connection.flow)
+  claim if succeeds { (old self).is_sent_by(result, connection) } else { identical(self, old self) }
 
   slot = @sending_slot(connection)
   @links.at(slot).close(@now, @settings)
@@ -229,6 +234,12 @@ pub fn Table.abort(edit self, connection: Connection) -> Packet? {
   claim never allocates
   claim @leaves_others_alone(old self, connection.flow)
   claim @stage(connection.flow, connection.tag) is not :queued | :handed_over
+  claim if result is some(reset) {
+    (old self).is_sent_by(reset, connection) and @has_just_gone_quiet(connection.flow)
+  }
+
+  // An earlier connection's handle doesn't reach a later one.
+  claim if (old self).stage(connection.flow, connection.tag) is :over { identical(self, old self) }
 
   @abandon(try @slot_of(connection))
 }
@@ -278,6 +289,10 @@ pub fn Table.next_due(edit self) -> Output? {
     if result is none and @links.get(flow) is some(held) { held.value.due > @now }
   }
 
+  claim if result?.event is some(event) {
+    (old self).stage(event.connection().flow, event.connection().tag) is :handed_over
+  }
+
   while @timers.earliest() is some(timer) and timer.due <= @now {
     invariant @only_went_forward(old self) and @keeps_peers(old self)
     invariant @handed_over_only(old self, none)
@@ -316,6 +331,7 @@ pub fn Table.next_deadline(self) -> Duration? {
 pub fn Table.receive(edit self, incoming: Packet) -> Output {
   spec is_stranger = not (old self).was_expecting(incoming)
   spec was = (old self).stage(flow_of(incoming), incoming.to_tag)
+  spec state = (old @links).get(flow_of(incoming))?.value.state
 
   claim never allocates
 
@@ -352,6 +368,30 @@ pub fn Table.receive(edit self, incoming: Packet) -> Output {
         and (old self).stage(flow_of(incoming), tag) is not :queued {
       incoming.kind is :confirm and tag == incoming.to_tag and was is :half_open
     }
+  }
+
+  // A good confirm does get in while there's room, and good data does get through.
+  claim if was is :half_open
+      and incoming.kind is :confirm
+      and incoming.to.host == @host
+      and @is_listening(incoming.to.port)
+      and (old self).has_room()
+      and old @links.queue_size < @settings.backlog {
+    @stage(flow_of(incoming), incoming.to_tag) is :queued
+  }
+
+  claim if was is :handed_over
+      and incoming.kind is :data
+      and incoming.to.host == @host
+      and not is_stranger
+      and state is some(:established | :closing | :half_closed) {
+    result.deliver_to is not none
+  }
+
+  // Rule 6: a clean ending takes both closes, and leaves the ports quiet.
+  claim if result.event is some(:ended(_, :closed)) {
+    (state, incoming.kind) is (some(:half_closed), :close) | (some(:finishing), :close_ack)
+      and @has_just_gone_quiet(flow_of(incoming))
   }
 
   if incoming.to.host != @host { return Output {} }

@@ -107,6 +107,14 @@ pub fn Link.hear(edit self, packet: Packet, now: Duration, settings: Settings) -
   claim if old @can_send() { @can_send() }
   claim if old @can_send() and result.change is some(:ended(ending)) { ending is :reset }
 
+  // Rule 1: a reset ends the link. If that has no peer yet, it won't pair with the reset's sender.
+  claim if packet.kind is :reset {
+    result.change == :ended(:reset)
+      or (not @has_peer()
+        and not @owns(Packet { ..packet, kind: :confirm })
+        and not @owns(Packet { ..packet, kind: :offer }))
+  }
+
   had_peer = @has_peer()
   reaction = if had_peer { @hear_peer(packet.kind) } else { @hear_first_answer(packet) }
   if @state.asks is :probe {

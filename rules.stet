@@ -96,3 +96,15 @@ spec fn Table.is_addressed_to(self, incoming: Packet, connection: Connection) ->
     and @stage(connection.flow, connection.tag) is :handed_over
     and @was_expecting(incoming)
 }
+
+// Whether a packet goes from a live connection to its peer, with both their tags.
+spec fn Table.is_sent_by(self, outgoing: Packet, connection: Connection) -> Bool {
+  outgoing.from == Endpoint { host: @host, port: connection.local_port() }
+    and outgoing.to == connection.peer()
+    and @links.get(connection.flow)?.value is some(held)
+    and held.tag == connection.tag
+    and held.has_peer()
+    and (outgoing.from_tag, outgoing.to_tag) == (held.tag, held.peer_tag)
+}
+
+spec fn Table.has_just_gone_quiet(self, flow: Flow) -> Bool { @quiet.get(flow)?.since == @now }
