@@ -26,7 +26,11 @@ pub const packet_size = packet.packet_size
 
 // Refers to one connection, and never to a later one. `slot` is less than `max_connections`, and no
 // two live connections share it, so it can index a transport's own buffers.
-pub type Connection { flow: Flow, tag: Tag, pub readonly slot: u32 }
+pub type Connection {
+  internal readonly flow: Flow,
+  internal readonly tag: Tag,
+  pub readonly slot: u32,
+}
 
 Connection is Equal
 
