@@ -113,7 +113,6 @@ pub fn HashIndex.remove(edit self, hash: u64, slot: u32) {
   @places = proof_only(@places.without(slot))
 
   while group != cell / group_size {
-    invariant 0 <= group < @marks.size and @spills.size == @marks.size
     invariant every other in 0..@spills.size {
       @spills[other]
         >= spilled_past(@keys, other) + Int(is_between(group, other, cell / group_size))

@@ -40,11 +40,7 @@ fn make(edit table: Table, call: Call) -> Connection? {
 fn make_all(edit table: Table, calls: [Call]) {
   claim table.only_went_forward(old table)
 
-  for call in calls {
-    invariant table.only_went_forward(old table)
-
-    _ = make(edit table, call)
-  }
+  for call in calls { _ = make(edit table, call) }
 }
 
 // No two connections that the application gets have the same ports and the same tag.

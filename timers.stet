@@ -49,6 +49,7 @@ pub fn Timers.earliest(self) -> Timer? {
     if @due_of(slot) is some(due) { result is some(timer) and timer.due <= due }
   }
 
+  // No timer is due before its parent, so none is due before the root.
   proof root_is_earliest(self, @count)
   if @count == 0 { none } else { @heap[0] }
 }
@@ -106,6 +107,8 @@ fn Timers.settle(edit self, start: Int, timer: Timer) {
   var hole = start
   while hole > 0 and timer.due < @heap[(hole - 1) / 2].due {
     invariant 0 <= hole < @count and @is_valid_around(hole)
+
+    // Moving the hole loses no other timer.
     invariant every slot: Slot {
       @due_around(hole, slot) == (old self).due_around(start, slot)
     }

@@ -144,7 +144,6 @@ pub fn TinyRecords.advance(edit self, now: Duration) {
 
   elapsed_ms = now.ms() - @now_ms
   while @records.first_queued() is some(oldest) {
-    invariant @now == old @now and @lifetime == old @lifetime
     invariant @has_only_expired(old self, now)
 
     // Every record was within its lifetime before this call, so its age then fits in 32 bits,
