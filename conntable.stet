@@ -88,6 +88,7 @@ pub unique type Table {
     and @quiet.now == @now
     and @quiet.lifetime == @settings.quiet_period()
   claim every flow: Flow { @is_in_order(flow) }
+  // Rule 1, across a reboot: a new table begins nothing for a quiet period.
   claim every flow: Flow {
     @now >= @settings.quiet_period() or (@links.get(flow) is none and @half_open.get(flow) is none)
   }
@@ -97,7 +98,7 @@ pub unique type Table {
   // its connection is over, and no handshake enters the queue twice.
   claim every pub method { @only_went_forward(old self) }
   claim every pub method { @keeps_peers(old self) }
-  claim every pub method except [connect, accept] { @handed_over_only(old self, none) }
+  claim every pub method except [connect, accept] { @handed_over_nothing(old self) }
   // A quiet period is never cut short.
   claim every pub method { @keeps_quiet(old self) }
 
@@ -283,7 +284,7 @@ pub fn Table.tick(edit self, now: Duration) {
 pub fn Table.next_due(edit self) -> Output? {
   claim never allocates
 
-  // Rule 3: the clock only ends a connection whose own deadline has come.
+  // Rule 3: the clock only ends a connection whose own timer is due.
   claim every flow: Flow {
     if (old @links).get(flow) is some(was) and was.value.due > @now { @links.get(flow) is not none }
   }
@@ -299,7 +300,7 @@ pub fn Table.next_due(edit self) -> Output? {
 
   while @timers.earliest() is some(timer) and timer.due <= @now {
     invariant @only_went_forward(old self) and @keeps_peers(old self)
-    invariant @handed_over_only(old self, none)
+    invariant @handed_over_nothing(old self)
     invariant every flow: Flow {
       @links.get(flow)?.value.due == (old @links).get(flow)?.value.due
     }

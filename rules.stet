@@ -53,11 +53,11 @@ internal spec fn Table.only_went_forward(self, before: Table) -> Bool {
   }
 }
 
-// Whether every connection that the application now has, it had before, apart from one.
-spec fn Table.handed_over_only(self, before: Table, new: Connection?) -> Bool {
+// Whether every connection that the application now has, it had before.
+spec fn Table.handed_over_nothing(self, before: Table) -> Bool {
   every flow: Flow {
     if @links.get(flow)?.value is some(held) and not held.is_queued {
-      before.stage(flow, held.tag) is :handed_over or new?.flow == flow
+      before.stage(flow, held.tag) is :handed_over
     }
   }
 }
