@@ -82,26 +82,66 @@ With every store full, one core of a Xeon takes 100 to 150 ns for an open in a f
 80 ns for data. To time yours: `stet build test/full_size.stet -o tmp/full_size && tmp/full_size`.
 
 ## What's proved
+These hold for one table, from its making to its next reboot, whatever calls and packets it's given.
+They reach down through its hash index, queues and timers. They don't say that no call panics. The
+claims are in conntable.stet and proved.stet, and rules.stet defines their terms.
+
+**Old packets**
+- Each connection has a tag that no earlier one on its ports had. A `connect` that finds a half-open
+  record takes over that handshake and its tag (NOTES.md has what follows from that).
+- A packet sent to a connection that's over is never delivered and causes no event. Unless it's an
+  open, it changes nothing at all.
+- An event or a delivery that a packet causes is for the connection whose ports and tag it was sent
+  to. Once that has a peer, the packet has the peer's tag too, and the peer never changes.
+- The packets from `data_header`, `receipt_header`, `close` and `abort` have their connection's
+  ports and both its tags. An ended connection's handle can't send on, close or abort a later one.
+- A reset with a half-open record's tag ends it for good.
+- A new table holds no connection, even a half-open one, until a quiet period has passed.
+- A quiet record lasts at least its whole period, and no connection begins on its ports meanwhile.
+  A `closed` event and an `abort` that returns a reset each start one. That timeouts do, and
+  closes that have no event, is only tested.
+
+That's as far as one table can go. That the period is long enough to keep old packets out across a
+reboot depends on both hosts and the wire, and is only tested.
+
+**At most once**
+- A handshake enters the acceptance queue at most once, and only by a confirm with its tag.
+- `connect` and `accept` never hand over the same ports and tag twice. Events and deliveries are
+  only for connections that they've handed over.
+
+**Floods and other connections**
 - No open, and no packet without the tags of the connection or handshake on its ports, changes any
-  established connection, causes an event or is delivered. So a flood of them evicts none. Nor does
-  the expiry of half-open records. Finding a record by its ports is only tested.
-- An event or a delivery that a packet causes is for the connection whose tag it was sent to.
-- The tag generator never issues the same tag twice for the same ports, until a reboot replaces it.
-- A connection's state machine never changes its tag or its peer, or goes back to being unaccepted.
-  While our direction is open, no packet makes it close that direction or end, short of a reset.
-  That the table uses the generator and the state machine rightly is only tested.
+  established connection, causes an event or is delivered. Nor does `tick` change one.
+- Whatever its tags, and however full the table is, a packet leaves every connection on other ports
+  as it was, along with its timer. So do `connect`, `accept`, `close` and `abort`.
+- `next_due` only ends a connection whose own timer is due, and only returns none when none is due.
+  `next_deadline` is no later than any connection is due. That those times are the right ones, and
+  that a close from before `accept` gets reported, is only tested.
+
+**The rest**
+- It doesn't keep these rules by refusing everything. `connect` succeeds on free ports once the
+  table is ready, and a good confirm to a listening port is queued, if the table finds that it has
+  room. Counting that room is only tested. Good data reaches an established connection that has been
+  handed over, until its peer closes.
+- While our direction is open, no packet closes it or ends the connection, short of a reset. A
+  `closed` event only comes from the peer's close in the state `half_closed`, or its acknowledgment
+  in `finishing`. That the states are reached rightly is only tested.
+- `listen` and `stop_listening` change whether their own port listens, and no other.
 - `connect`, `accept`, `close`, `abort`, `tick`, `next_due` and `receive` never allocate.
 - A packet reads back as it was written, and decoding never panics.
 
 ## What's checked at run time
-- `accept` checks on every call that its connection hasn't been handed over already.
-- Indexes, counts and the settings' ranges are checked, and a fault panics.
+- Indexes, counts, the stores' capacities, the settings' ranges and that the clock doesn't go back.
+  A fault panics.
 
 ## What's only tested
 - That old packets stay out across reboots, that one `connect` leads to at most one connection at
-  the peer, that crossed opens make one connection, that a clean close takes both ends, and that
-  nothing waits forever. tests/chaos.tests has a referee watch two hosts through loss, repeats,
-  stragglers, floods and reboots that reuse their tags.
-- The rest of the protocol, its timers and its limits, against a plain version (tests/plain.tests).
-- The hash table, the queues and the timer heap, against simple models.
+  the peer, that a confirm is ignored once its reset has arrived, that crossed opens make one
+  connection, that a clean close takes both ends, and that nothing waits forever. tests/chaos.tests
+  has a referee watch two hosts, on one pair of ports or three, through loss, repeats, stragglers,
+  floods and reboots that reuse their tags.
+- The rest of the protocol, its timers, its limits and the order of its queues, against a plain
+  version (tests/plain.tests) and simple models.
+- That tags depend on every bit of the secret and of the flow (tests/forging.tests), and the hash
+  tables' seeds on the secret. That this makes them hard to guess rests on SipHash.
 - The full size, under a flood of ten million opens (test/full_size.stet).
