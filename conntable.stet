@@ -98,6 +98,7 @@ pub unique type Table {
   // its connection is over, and no handshake enters the queue twice.
   claim every pub method { @only_went_forward(old self) }
   claim every pub method { @keeps_peers(old self) }
+  claim every pub method except [receive] { @queued_nothing(old self) }
   claim every pub method except [connect, accept] { @handed_over_nothing(old self) }
   // A quiet period is never cut short.
   claim every pub method { @keeps_quiet(old self) }
@@ -300,7 +301,7 @@ pub fn Table.next_due(edit self) -> Output? {
 
   while @timers.earliest() is some(timer) and timer.due <= @now {
     invariant @only_went_forward(old self) and @keeps_peers(old self)
-    invariant @handed_over_nothing(old self)
+    invariant @handed_over_nothing(old self) and @queued_nothing(old self)
     invariant every flow: Flow {
       @links.get(flow)?.value.due == (old @links).get(flow)?.value.due
     }
@@ -391,6 +392,11 @@ pub fn Table.receive(edit self, incoming: Packet) -> Output {
       and not is_stranger
       and state is some(:established | :closing | :half_closed) {
     result.deliver_to is not none
+  }
+
+  // Rule 6: nothing but a reset closes our direction.
+  claim if state is some(:established | :peer_closed) and incoming.kind is not :reset {
+    @links.get(flow_of(incoming))?.value.state is some(:established | :peer_closed)
   }
 
   // Rule 6: a clean ending takes both closes, and leaves the ports quiet.

@@ -62,6 +62,15 @@ spec fn Table.handed_over_nothing(self, before: Table) -> Bool {
   }
 }
 
+// Whether every connection that's in the acceptance queue was there before.
+spec fn Table.queued_nothing(self, before: Table) -> Bool {
+  every flow: Flow {
+    if @links.get(flow)?.value is some(held) and held.is_queued {
+      before.stage(flow, held.tag) is :queued
+    }
+  }
+}
+
 // Whether each connection that had a peer, and hasn't ended, has the same one.
 spec fn Table.keeps_peers(self, before: Table) -> Bool {
   every flow: Flow {
