@@ -107,6 +107,15 @@ test "an aborted connection's confirm doesn't complete a later connect on its po
   expect server.receive(confirm).event is none and server.state(later) == :opening
 }
 
+test "an aborted connection's confirm doesn't complete a later connect if the reset is lost" {
+  var client = new_table(1), server = new_server()
+  (ours, confirm) = begin(edit client, edit server)
+  _ = client.abort(ours)
+  pass(edit server, 1s)
+  (later, _) = server.connect(80, client_end)
+  expect server.receive(confirm).event is none and server.state(later) == :opening
+}
+
 test "a connect that has heard a reset doesn't pair with its sender" {
   var client = new_table(1), server = new_server()
   (ours, confirm) = begin(edit client, edit server)
