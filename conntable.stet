@@ -295,6 +295,7 @@ pub fn Table.next_due(edit self) -> Output? {
     if result is none and @links.get(flow) is some(held) { held.value.due > @now }
   }
 
+  claim if result?.send is some(outgoing) { not answers_open(outgoing) }
   claim if result?.event is some(event) {
     (old self).stage(event.connection().flow, event.connection().tag) is :handed_over
   }
@@ -362,6 +363,18 @@ pub fn Table.receive(edit self, incoming: Packet) -> Output {
 
   // Rule 1: a packet for a connection that's over changes nothing, unless it's an open.
   claim if was is :over and incoming.kind is not :open { identical(self, old self) }
+
+  // Rule 1: until a `connect` has a peer, it's only moved by an answer to its own open. A table
+  // gives those answers to nothing else, so they can't be older than the `connect`.
+  claim if state == :opening and not answers_open(incoming) {
+    @links.get(flow_of(incoming))?.value.state == :opening
+      and result.event is none
+      and result.deliver_to is none
+  }
+
+  claim if result.send is some(answer) and answers_open(answer) {
+    incoming.kind is :open and answer.to == incoming.from and answer.to_tag == incoming.from_tag
+  }
 
   // Rule 1: once a reset has reached a half-open connection, no confirm can complete it.
   claim if was is :half_open and incoming.kind is :reset and incoming.to.host == @host {

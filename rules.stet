@@ -97,6 +97,8 @@ spec fn Event.connection(self) -> Connection {
   }
 }
 
+spec fn answers_open(given: Packet) -> Bool { given.kind is :offer | :refuse }
+
 // Whether a packet has the ports and the tags of a connection that the application holds.
 spec fn Table.is_addressed_to(self, incoming: Packet, connection: Connection) -> Bool {
   incoming.to.host == @host

@@ -2,7 +2,8 @@
 // are flooded. A referee numbers each end of each connection, and marks every packet with who sent
 // it and when. It never looks at a tag, and a host's tags repeat after each reboot.
 //
-// A half-open record is an end too. A confirm or a `connect` gives that same end a full record.
+// A half-open record is an end too. A confirm or a `connect` gives that same end a full record. But
+// to the application a connection begins with its `connect`, and any that's over is an earlier one.
 
 import conntable { Connection, Endpoint, Event, Holding, Output, Packet, Settings, Table }
 import random
@@ -34,6 +35,7 @@ type EndId = Int
 type End {
   partner: EndId? = none,
   offered_by: EndId? = none,  // Whose offer it took up.
+  oldest_peer: EndId = 0,     // The peer's ends before this one were over when it called `connect`.
   is_live: Bool = true,
   has_closed: Bool = false,
   resets_heard: List<EndId> = [],  // The ends whose last word has reached this one.
@@ -214,6 +216,9 @@ fn World.judge_packet(edit self, at: Int, marked: Marked) {
   sender = marked.sender else return
   receiver = @seats[at].end else panic("only an end can accept a packet")
 
+  // Rule 1: a `connect` hears nothing from a connection that was over before it was called.
+  expect sender >= @ends[receiver].oldest_peer
+
   // Rule 1: a packet that its sender's reset has overtaken belongs to a connection that's over.
   expect not @ends[receiver].resets_heard.has(sender)
 
@@ -285,6 +290,8 @@ fn World.act(edit self, at: Int, habits: Habits) {
     (connection, open) = @table_at(at).connect(local.port, peer) catch _ { return }
     @observe(at)
     @seats[at].connection = connection
+    end = @seats[at].end else panic("it has just connected")
+    @ends[end].oldest_peer = @seats[at ^ 1].end else @ends.size
     @send(open)
   }
 }
