@@ -5,10 +5,11 @@
 - SPEC.md doesn't say whether a clock survives a reboot. We assume that nothing does, so a new
   table has to wait before its first connection. With a clock or a counter that survived, it needn't.
 - SPEC.md speaks of "the stated maximum packet lifetime" but states none, so the caller has to.
-- SPEC.md doesn't say when a connection begins. We count from its half-open record, which a
-  `connect` on the same ports takes over, as rule 5 needs. So if the opener aborts, and its reset is
-  lost or slower than its confirm, that confirm still completes the handshake, for `accept` or for
-  such a `connect`. No data is delivered, and the connection ends once the peer resets the ack.
+- SPEC.md doesn't say when a connection begins. We count from `connect`, or on the listening side
+  from the half-open record. So if the opener aborts, and its reset is lost or slower than its
+  confirm, `accept` can still return that connection. No data is delivered, and it ends when the
+  peer resets the ack or a probe, or times out. A longer handshake would only move the gap, since
+  the opener can abort just after whichever packet is the last.
 
 ## Rules that must always hold
 1. A packet from an earlier connection is never accepted into a later one, even across a reboot, as
@@ -38,4 +39,6 @@
 - An open for a port where nobody listens is refused, unless that port is opening to the same peer.
 - When opens cross, each side gets the connection from its own `connect`, and neither from `accept`.
   If the peer's handshake finished first, `connect` fails with `in_use`.
+- A `connect` only pairs with a peer that answers its open. If a confirm gets there first, it opens
+  again at once.
 - A reset doesn't end a `connect` that has no peer yet, but that never pairs with its sender.

@@ -69,10 +69,13 @@ settings.stet lists the timeouts and capacities.
 
 ## How it works
 Each end of a connection has a 64-bit tag that's never used again between those ports. The handshake
-is open, offer, confirm and ack, and after it every packet has to carry both tags. A reboot forgets
-which tags were used, so a new table begins nothing for one quiet period: `timeout` plus twice
-`max_packet_lifetime`. By then the old packets are gone, and so are the handshakes that could still
-send more. Ports rest for the same time after a close, so that a lost last packet can be sent again.
+is open, offer, confirm and ack, and after it every packet has to carry both tags. When opens cross,
+each end waits for an offer of its own.
+
+A reboot forgets which tags were used, so a new table begins nothing for one quiet period: `timeout`
+plus twice `max_packet_lifetime`. By then the old packets are gone, and so are the handshakes that
+could still send more. Ports rest for the same time after a close, so that a lost last packet can be
+sent again.
 
 Established, half-open and quiet connections each have their own room, which is all taken when the
 table is made. A half-open or quiet one costs 37 bytes. The default of 100,000 of each, with 10,000
@@ -88,7 +91,11 @@ claims are in conntable.stet and proved.stet, and rules.stet defines their terms
 
 **Old packets**
 - Each connection has a tag that no earlier one on its ports had. A `connect` that finds a half-open
-  record takes over that handshake and its tag (NOTES.md has what follows from that).
+  record takes over its tag.
+- A `connect` only gets its peer from an offer with its tag, and until then no packet but a refusal
+  causes an event. `receive` only sends those two in answer to an open with that tag, and `next_due`
+  never does. That this keeps out every connection that was over before the `connect` is only
+  tested.
 - A packet sent to a connection that's over is never delivered and causes no event. Unless it's an
   open, it changes nothing at all.
 - An event or a delivery that a packet causes is for the connection whose ports and tag it was sent

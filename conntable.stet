@@ -557,12 +557,15 @@ fn Table.has_room(self) -> Bool {
 fn Table.answer_stranger(self, slot: Slot, incoming: Packet) -> Packet? {
   if incoming.kind is not :open { return reset_for(incoming) }
 
-  // Both ends have opened at once.
-  if not @links.at(slot).has_peer() { return offer(incoming, @links.at(slot).tag) }
+  // Both ends have opened at once. If we've taken up the peer's offer, it still needs ours.
+  held = @links.at(slot)
+  if not held.has_peer() or (held.state is :confirming and incoming.from_tag == held.peer_tag) {
+    return offer(incoming, held.tag)
+  }
 
   // The peer may have rebooted, or the open may be old or forged. So ask, and change nothing. If
   // the peer has forgotten us it'll answer with a reset, and its next open will get through.
-  if @links.at(slot).state is :confirming { none } else { @packet_from(slot, :probe) }
+  if held.state is :confirming { none } else { @packet_from(slot, :probe) }
 }
 
 // A half-open record keeps nothing from an open, so an old open can't disturb a new handshake.
@@ -604,7 +607,7 @@ fn Table.answer_confirm(edit self, flow: Flow, confirm: Packet) -> Packet? {
 }
 
 // The peer took up our offer and then gave up. Its confirm may still be on the way, and mustn't
-// find the record, or a `connect` that has taken over its tag.
+// find the record.
 fn Table.withdraw_offer(edit self, flow: Flow, tag: Tag) {
   if @half_open.find(flow) is some(slot) and @half_open.tag_at(slot) == tag {
     @half_open.remove(slot)

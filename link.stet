@@ -1,8 +1,8 @@
 // The state machine of one connection that has a full record.
 //
-// A handshake is open, offer, confirm and ack. An end takes its peer's tag only from a packet that
-// echoes its own, so never from an open, which could be of any age. It does that once, and from
-// then on heeds only packets that have both tags.
+// A handshake is open, offer, confirm and ack. An end takes its peer's tag only from the answer to
+// a packet of its own: an offer for its open, or a confirm for its half-open record's offer. It
+// does that once, and from then on heeds only packets that have both tags.
 
 import ./packet { Kind, Packet, Tag, no_tag }
 import ./settings { Settings }
@@ -204,13 +204,11 @@ fn Link.hear_first_answer(edit self, packet: Packet) -> Reaction {
     return Reaction {}
   }
 
-  @peer_tag = packet.from_tag
-  if packet.kind is :offer {
-    @state = :confirming
-    return Reaction { reply: :confirm }
-  }
+  // Both ends opened. But our tag may have been on offer before we did, so this confirm may be from
+  // a connection that was over by then. If its sender is still there, it'll answer an open.
+  if packet.kind is :confirm { return Reaction { reply: :open } }
 
-  // Both ends opened, and the peer has confirmed the offer that we made it.
-  @state = :established
-  Reaction { reply: :ack, change: :connected }
+  @peer_tag = packet.from_tag
+  @state = :confirming
+  Reaction { reply: :confirm }
 }

@@ -122,8 +122,38 @@ test "opens that cross make one connection, in whatever order packets arrive" (p
 test "connecting to a peer that's halfway in joins its handshake" {
   var client = new_table(1), server = new_server()
   (ours, confirm) = begin(edit client, edit server)
-  (theirs, _) = server.connect(80, client_end)
-  output = server.receive(confirm)
-  expect output.event == :connected(theirs) and server.accept() is none
-  expect client.receive(sent(output)).event == :connected(ours)
+  (theirs, first_open) = server.connect(80, client_end)
+
+  // The confirm is older than the connect, so the server asks again. Either open will do.
+  second_open = answer(edit server, confirm)
+  expect second_open.kind == :open and server.state(theirs) == :opening
+  offer = answer(edit client, each(first_open, second_open))
+  at_client = client.receive(answer(edit server, offer))
+  expect at_client.event == :connected(ours)
+  expect server.receive(sent(at_client)).event == :connected(theirs) and server.accept() is none
+}
+
+test "a connect at any point in the peer's handshake makes one connection, with no retry" (
+  picks: [u8; 16],
+) {
+  var tables = [new_table(1), new_server()], handed_over = [0, 0]
+  var in_flight: List<Packet> = [tables[0].connect(5000, server_end).1]
+  connect_at = each(0..4)
+  for turn, pick in picks {
+    if turn == connect_at and tables[1].counts().connections == 0 {
+      in_flight.push(tables[1].connect(80, client_end).1)
+    }
+
+    if in_flight.is_empty() { break }
+    packet = in_flight.remove(Int(pick) % in_flight.size)
+    output = tables[packet.to.host - 1].receive(packet)
+    if output.send is some(reply) { in_flight.push(reply) }
+    if output.event is some(event) {
+      expect event is :connected(_)
+      handed_over[packet.to.host - 1] += 1
+    }
+  }
+
+  handed_over[1] += Int(tables[1].accept() is not none)
+  expect in_flight.is_empty() and handed_over == [1, 1]
 }

@@ -127,7 +127,7 @@ table question(state: State) -> Kind {
 // What a packet with the right tags does: the next state, or none for the end, a reply and news.
 table transition(state: State, kind: Kind) -> (State?, Kind?, News?) {
   :opening     | :offer             => (:confirming, :confirm, none)
-  :opening     | :confirm           => (:established, :ack, :connected)
+  :opening     | :confirm           => (:opening, :open, none)
   :opening     | _                  => (none, none, :refused)
   _            | :reset             => (none, none, :reset)
   _            | :offer             => (state, none, none)
@@ -162,6 +162,7 @@ pub fn Plain.receive(
     if kind is :open {
       return match full.state {
         :opening => Did { send: (:offer, full.tag, theirs) }
+        :confirming if theirs == full.peer_tag => Did { send: (:offer, full.tag, theirs) }
         :confirming => Did {}
         else => Did { send: (:probe, full.tag, full.peer_tag) }
       }
@@ -218,6 +219,10 @@ pub fn Plain.receive(
 fn Plain.advance(edit self, at: Int, kind: Kind, theirs: u64) -> Did {
   was = @full[at]
   (next, reply, news) = transition(was.state, kind)
+  if next == :opening {
+    return Did { send: reply.map(answer => (answer, was.tag, theirs)) }
+  }
+
   if next is some(state) {
     edit full = @full[at]
     (full.state, full.peer_tag) = (state, theirs)
