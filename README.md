@@ -130,6 +130,8 @@ reboot depends on both hosts and the wire, and is only tested.
   table is ready, and a good confirm to a listening port is queued, if the table finds that it has
   room. Counting that room is only tested. Good data reaches an established connection that has been
   handed over, until its peer closes.
+- `data_header` and `close` succeed just while our direction is open, and `receipt_header` from the
+  end of the handshake to the end of the connection. `close` leaves the peer's direction as it was.
 - While our direction is open, no packet closes it or ends the connection, short of a reset. A
   `closed` event only comes from the peer's close in the state `half_closed`, or its acknowledgment
   in `finishing`. That the states are reached rightly is only tested.

@@ -209,7 +209,8 @@ pub fn Table.accept(edit self) -> Connection? {
 
 // Returns the packet to put in front of the transport's data.
 pub fn Table.data_header(self, connection: Connection) -> Packet fails UseError {
-  claim if succeeds { @is_sent_by(result, connection) }
+  claim succeeds == (@state(connection) is some(:established | :peer_closed))
+  claim if succeeds { result.kind is :data and @is_sent_by(result, connection) }
 
   @packet_from(@sending_slot(connection), :data)
 }
@@ -217,7 +218,8 @@ pub fn Table.data_header(self, connection: Connection) -> Packet fails UseError 
 // Returns the packet to put in front of the transport's answer to data, such as an acknowledgment.
 // Unlike data, that can be sent after we've closed.
 pub fn Table.receipt_header(self, connection: Connection) -> Packet fails UseError {
-  claim if succeeds { @is_sent_by(result, connection) }
+  claim succeeds == (@state(connection) is some(state) and state is not :opening | :confirming)
+  claim if succeeds { result.kind is :receipt and @is_sent_by(result, connection) }
 
   @packet_from(@connected_slot(connection), :receipt)
 }
@@ -228,6 +230,14 @@ pub fn Table.close(edit self, connection: Connection) -> Packet fails UseError {
   claim never allocates
   claim @leaves_others_alone(old self, connection.flow)
   claim if succeeds { (old self).is_sent_by(result, connection) } else { identical(self, old self) }
+
+  // Rule 6: an open direction can always be closed, and that leaves the peer's as it was.
+  claim succeeds == ((old self).state(connection) is some(:established | :peer_closed))
+  claim if succeeds {
+    result.kind is :close
+      and ((old self).state(connection), @state(connection)) is (some(:established), some(:closing))
+        | (some(:peer_closed), some(:finishing))
+  }
 
   slot = @sending_slot(connection)
   @links.at(slot).close(@now, @settings)
