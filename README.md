@@ -114,7 +114,8 @@ reboot depends on both hosts and the wire, and is only tested.
 **At most once**
 - A handshake enters the acceptance queue at most once, and only by a confirm with its tag.
 - `connect` and `accept` never hand over the same ports and tag twice. Events and deliveries are
-  only for connections that they've handed over.
+  only for connections that they've handed over. Each handle has its connection's own `slot`, which
+  never changes.
 
 **Floods and other connections**
 - No open, and no packet without the tags of the connection or handshake on its ports, changes any

@@ -97,7 +97,7 @@ pub unique type Table {
   // Rules 1 and 2: a tag passes through its stages once. So none is used again on its flow after
   // its connection is over, and no handshake enters the queue twice.
   claim every pub method { @only_went_forward(old self) }
-  claim every pub method { @keeps_peers(old self) }
+  claim every pub method { @keeps_peers(old self) and @keeps_slots(old self) }
   claim every pub method except [receive] { @queued_nothing(old self) }
   claim every pub method except [connect, accept] { @handed_over_nothing(old self) }
   // A quiet period is never cut short.
@@ -160,7 +160,7 @@ pub fn Table.connect(edit self, local_port: u16, peer: Endpoint) -> (Connection,
   // Rules 1 and 2: no earlier connection on these ports had its tag.
   claim if succeeds {
     (old self).stage(wanted, result.0.tag) is :unborn | :half_open
-      and @stage(wanted, result.0.tag) is :handed_over
+      and @is_held(result.0)
       and result.0.flow == wanted
       and result.1.from_tag == result.0.tag
       and result.1.kind is :open
@@ -195,7 +195,7 @@ pub fn Table.accept(edit self) -> Connection? {
   // Rule 2: the connection moves on from the queue, and no other does.
   claim if result is some(accepted) {
     (old self).stage(accepted.flow, accepted.tag) is :queued
-      and @stage(accepted.flow, accepted.tag) is :handed_over
+      and @is_held(accepted)
       and @leaves_others_alone(old self, accepted.flow)
   } else {
     identical(self, old self)
@@ -306,12 +306,10 @@ pub fn Table.next_due(edit self) -> Output? {
   }
 
   claim if result?.send is some(outgoing) { not answers_open(outgoing) }
-  claim if result?.event is some(event) {
-    (old self).stage(event.connection().flow, event.connection().tag) is :handed_over
-  }
+  claim if result?.event is some(event) { (old self).is_held(event.connection()) }
 
   while @timers.earliest() is some(timer) and timer.due <= @now {
-    invariant @only_went_forward(old self) and @keeps_peers(old self)
+    invariant @only_went_forward(old self) and @keeps_peers(old self) and @keeps_slots(old self)
     invariant @handed_over_nothing(old self) and @queued_nothing(old self)
     invariant every flow: Flow {
       @links.get(flow)?.value.due == (old @links).get(flow)?.value.due

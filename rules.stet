@@ -81,6 +81,15 @@ spec fn Table.keeps_peers(self, before: Table) -> Bool {
   }
 }
 
+// Whether each connection that hasn't ended is in the same slot.
+spec fn Table.keeps_slots(self, before: Table) -> Bool {
+  every flow: Flow {
+    if before.links.get(flow) is some(was) and @links.get(flow) is some(held) {
+      held.slot == was.slot
+    }
+  }
+}
+
 // Whether each quiet record is still there, unless its whole period has passed.
 spec fn Table.keeps_quiet(self, before: Table) -> Bool {
   every flow: Flow {
@@ -99,12 +108,18 @@ spec fn Event.connection(self) -> Connection {
 
 spec fn answers_open(given: Packet) -> Bool { given.kind is :offer | :refuse }
 
+// Whether the application has a connection, and this handle has its slot.
+spec fn Table.is_held(self, connection: Connection) -> Bool {
+  @stage(connection.flow, connection.tag) is :handed_over
+    and @links.get(connection.flow)?.slot == connection.slot
+}
+
 // Whether a packet has the ports and the tags of a connection that the application holds.
 spec fn Table.is_addressed_to(self, incoming: Packet, connection: Connection) -> Bool {
   incoming.to.host == @host
     and connection.flow == flow_of(incoming)
     and connection.tag == incoming.to_tag
-    and @stage(connection.flow, connection.tag) is :handed_over
+    and @is_held(connection)
     and @was_expecting(incoming)
 }
 
