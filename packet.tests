@@ -12,6 +12,11 @@ test "a packet's bytes are as documented" {
   expect codec.hex(packet.encode()) == "070a00000112340a000002005011223344556677880000000000000009"
 }
 
+test "each kind keeps its code on the wire" {
+  expect Kind.all.map(kind => kind.name).join(" ")
+    == "open offer confirm ack refuse reset probe close close_ack data receipt"
+}
+
 test "a packet reads back, whatever follows it" (packet: Packet, payload: List<u8>) {
   expect Packet.decode(concat([packet.encode(), payload])) == packet
 }
