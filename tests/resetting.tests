@@ -116,6 +116,16 @@ test "an aborted connection's confirm doesn't complete a later connect if the re
   expect server.receive(confirm).event is none and server.state(later) == :opening
 }
 
+test "a connection whose opener's reset was lost is accepted, and then reset" {
+  var client = new_table(1), server = new_server()
+  (ours, confirm) = begin(edit client, edit server)
+  _ = client.abort(ours)
+  ack = answer(edit server, confirm)
+  theirs = helpers.accepted(edit server)
+  expect server.receive(answer(edit client, ack)) == Output { event: :ended(theirs, :reset) }
+  expect answer(edit server, confirm).kind == :reset and server.accept() is none
+}
+
 test "a connect that has heard a reset doesn't pair with its sender" {
   var client = new_table(1), server = new_server()
   (ours, confirm) = begin(edit client, edit server)
