@@ -49,7 +49,7 @@ That wire is the module `net/conntable/wire`, which your own tests can use too.
 | `receive(packet)` | Returns an `Output`: a packet to `send`, an `event`, and for data, the connection to `deliver_to`. Each is optional. |
 | `tick(now)` | Sets the time since the table was made. It mustn't go back. |
 | `next_due()` | Returns the next retry, probe or event. Call it after each tick, until it returns none. |
-| `next_deadline()` | Says how late the next tick can be. |
+| `next_deadline()` | Says how long you can sleep if no packet comes. It leaves out when a new table is ready, and when resting ports are free. |
 | `listen(port)`, `stop_listening(port)`, `accept()` | Take connections from peers. Try `accept` after packets arrive. |
 | `connect(local_port, peer)` | Returns a connection and its first packet. |
 | `data_header(c)`, `receipt_header(c)` | Return the packet to put in front of your data, or of your acknowledgment of data. |
@@ -58,11 +58,13 @@ That wire is the module `net/conntable/wire`, which your own tests can use too.
 | `packet.encode()`, `Packet.decode(bytes)` | Convert to and from 29 bytes. |
 
 The events are `connected` (for `connect` only), `peer_closed`, and `ended` as `closed`, `refused`,
-`reset` or `timed_out`. If the peer closes last, `ended` may come in place of `peer_closed`.
+`reset` or `timed_out`. `ended` may come in place of `peer_closed`, as when the peer closes last.
 settings.stet lists the timeouts and capacities.
 
 ## What it needs from you
-- No packet may outlive `max_packet_lifetime`. Add the longest gap between your ticks to it.
+- No packet may outlive `max_packet_lifetime`.
+- Tick whenever you wake, before any other call, since those take the time from the last tick. Add
+  the most that it can be behind to `max_packet_lifetime`.
 - All tables on a wire need the same `max_packet_lifetime` and `timeout`.
 - Ordering and resending data is your job. Close only when all of yours has been acknowledged.
 - So is dropping corrupted packets. Tags stop blind forgery, but not someone who can read the wire.

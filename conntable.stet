@@ -333,7 +333,7 @@ pub fn Table.next_due(edit self) -> Output? {
 }
 
 // Returns a time before which `next_due` has nothing to return, for an event loop to sleep until.
-// Any other call may bring it forward.
+// Any other call may bring it forward. A loop that wakes sooner, as for a packet, has to tick then.
 pub fn Table.next_deadline(self) -> Duration? {
   claim every flow: Flow {
     if @links.get(flow) is some(held) { result is some(deadline) and deadline <= held.value.due }

@@ -36,7 +36,9 @@ pub type Link {
   pub readonly state: State,
   pub readonly tag: Tag,
   pub readonly peer_tag: Tag,
-  departed_tag: Tag? = none,  // A peer that reset us while we were opening.
+  // A peer that reset us while we were opening. There's only one, since its ports then rest for
+  // longer than we go on opening.
+  departed_tag: Tag? = none,
   pub readonly is_queued: Bool = false,
   is_close_unreported: Bool = false,
   pub readonly due: Duration = 0s,
