@@ -94,10 +94,10 @@ claims are in conntable.stet and proved.stet, and rules.stet defines their terms
 **Old packets**
 - Each connection has a tag that no earlier one on its ports had. A `connect` that finds a half-open
   record takes over its tag.
-- A `connect` only gets its peer from an offer with its tag, and until then no packet but a refusal
-  causes an event. `receive` only sends those two in answer to an open with that tag, and `next_due`
-  never does. That this keeps out every connection that was over before the `connect` is only
-  tested.
+- No packet gives a `connect` its peer but an offer with its tag, and until then none causes an
+  event but a refusal. `receive` only sends those two in answer to an open with that tag, and
+  `next_due` never does. That this keeps out every connection that was over before the `connect` is
+  only tested.
 - A packet sent to a connection that's over is never delivered and causes no event. Unless it's an
   open, it changes nothing at all.
 - An event or a delivery that a packet causes is for the connection whose ports and tag it was sent

@@ -374,10 +374,13 @@ pub fn Table.receive(edit self, incoming: Packet) -> Output {
 
   // Rule 1: until a `connect` has a peer, it's only moved by an answer to its own open. A table
   // gives those answers to nothing else, so they can't be older than the `connect`.
-  claim if state == :opening and not answers_open(incoming) {
-    @links.get(flow_of(incoming))?.value.state == :opening
-      and result.event is none
-      and result.deliver_to is none
+  claim if state == :opening {
+    next = @links.get(flow_of(incoming))?.value.state
+    result.deliver_to is none and match incoming.kind {
+      :offer => next is some(:opening | :confirming) and result.event is none
+      :refuse => next is none | some(:opening)
+      else => next == :opening and result.event is none
+    }
   }
 
   claim if result.send is some(answer) and answers_open(answer) {
