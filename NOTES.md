@@ -1,15 +1,7 @@
 # Notes
 
 ## Open questions
-- SPEC.md names no protocol. This one is its own, and doesn't talk to TCP.
-- SPEC.md doesn't say whether a clock survives a reboot. We assume that nothing does, so a new
-  table has to wait before its first connection. With a clock or a counter that survived, it needn't.
-- SPEC.md speaks of "the stated maximum packet lifetime" but states none, so the caller has to.
-- SPEC.md doesn't say when a connection begins. We count from `connect`, or on the listening side
-  from the half-open record. So if the opener aborts, and its reset is lost or slower than its
-  confirm, `accept` can still return that connection. No data is delivered, and it ends when the
-  peer resets the ack or a probe, or times out. A longer handshake would only move the gap, since
-  the opener can abort just after whichever packet is the last.
+None.
 
 ## Rules that must always hold
 1. A packet from an earlier connection is never accepted into a later one, even across a reboot, as
@@ -21,8 +13,15 @@
 5. Two ends that open at once get one connection, not two or none.
 6. Closing my direction doesn't close yours, and I'm only told of a clean close if we both closed.
 7. No connection waits forever on a peer that has gone or has forgotten it.
+8. Wherever a crash falls, even between storing a restart note and reporting it, no packet from
+   before it is accepted into a connection begun after it.
+9. All of these hold however quickly and often either end restarts, and when a flood uses up a note.
 
 ## Other rules
+- The protocol is our own, and doesn't talk to TCP. Nothing but the note survives a reboot.
+- A connection begins at `connect`, or on the listening side with the half-open record. So if the
+  opener aborts or restarts, `accept` can still return that connection, unless a reset beats its
+  confirm. It ends when the peer resets the ack or a probe, or times out.
 - Ports rest after a clean close, an abort or a timeout. They don't after a refusal or a reset from
   the peer, or after an attempt that never got an offer.
 - While ports rest, `connect` fails and the peer's opens are ignored. So reconnecting from the same
@@ -42,3 +41,14 @@
 - A `connect` only pairs with a peer that answers its open. If a confirm gets there first, it opens
   again at once.
 - A reset doesn't end a `connect` that has no peer yet, but that never pairs with its sender.
+- A host that restarts and connects on the same ports can meet the half-open record of its last
+  attempt. If that attempt's confirm or reset reaches the record first, the `connect` can end as
+  `reset`.
+- An ordinary table that hasn't given a note has no allowance to count, and wants no note. A
+  restarted one has none left, and wants one, until its first report.
+- The note that a table was made from is another table's, so reporting it is refused. A table knows
+  its own notes by their host, their secret and what they cover, so two tables that were made and
+  used alike give the same notes.
+- A report that's wrong in several ways is refused as damaged first, and then as another table's.
+- A note that has counted past 2^62 handshakes can't be restarted from, and is refused as damaged.
+  That takes over four billion restarts.
