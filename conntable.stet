@@ -6,19 +6,21 @@ pub module
 
 import ./flow_map { Flow, FlowMap, Slot }
 import ./link { Change, Link }
+import ./note { Count, Note }
 import ./packet { Tag, no_tag }
 import ./settings
 import ./tags { TagSource }
 import ./timers { Timers }
 import ./tiny { TinyRecords }
 
-part rules
+part restart, rules
 
 pub type Endpoint = packet.Endpoint
 pub type Kind = packet.Kind
 pub type Packet = packet.Packet
 pub type Settings = settings.Settings
 pub type Capacity = settings.Capacity
+pub type Allowance = settings.Allowance
 pub type State = link.State
 pub type Ending = link.Ending
 
@@ -46,7 +48,7 @@ pub type Event = connected(Connection) | peer_closed(Connection) | ended(Connect
 // `deliver_to` is set for a data or receipt packet that the transport should take, after the event.
 pub data Output { send: Packet? = none, event: Event? = none, deliver_to: Connection? = none }
 
-pub type ConnectError = starting | in_use | quiet | full
+pub type ConnectError = starting | in_use | quiet | full | needs_note
 
 ConnectError is Shown {
   fn text(self) -> Text {
@@ -55,6 +57,7 @@ ConnectError is Shown {
       :in_use => "there's already a connection between those ports"
       :quiet => "the last connection between those ports is still in its quiet period"
       :full => "the table has reached max_connections or max_quiet"
+      :needs_note => "the allowance is used up, until a new restart note is reported stored"
     }
   }
 }
@@ -77,6 +80,8 @@ pub unique type Table {
   pub readonly settings: Settings,
   pub readonly now: Duration = 0s,
   tags: TagSource,
+  cover: Cover = :unlimited,
+  notes_given: NotesGiven? = none,
   listening: List<u64>,  // One bit for each port.
   links: FlowMap<Link>,  // Its queue is the acceptance queue.
   timers: Timers,        // One for each link, due no later than the link is.
@@ -166,18 +171,21 @@ pub fn Table.connect(edit self, local_port: u16, peer: Endpoint) -> (Connection,
       and result.1.kind is :open
   }
 
-  // It's refused while the table is new or the ports are taken, and otherwise only if it's full.
+  // It's refused while the table is new or the ports are taken, and otherwise only if it's full,
+  // or a new handshake would go past its note.
   claim succeeds
     == (old @now >= @settings.quiet_period()
       and (old @links).get(wanted) is none
       and (old @quiet).get(wanted) is none
-      and (old self).has_room())
+      and (old self).has_room()
+      and ((old self).handshakes_left() != 0 or (old @half_open).get(wanted) is not none))
 
   flow = Flow { peer_host: peer.host, peer_port: peer.port, local_port }
   if not @is_ready() { fail ConnectError.starting }
   if @links.find(flow) is not none { fail ConnectError.in_use }
   if @quiet.find(flow) is not none { fail ConnectError.quiet }
   if not @has_room() { fail ConnectError.full }
+  if not @has_allowance() and @half_open.find(flow) is none { fail ConnectError.needs_note }
 
   // If the peer has opened too, it may have taken up our offer, so that has to remain our tag.
   tag = @take_half_open(flow) else @tags.issue(flow)
@@ -590,6 +598,8 @@ fn Table.answer_open(edit self, flow: Flow, open: Packet) -> Packet? {
     @half_open.renew(slot)
     return offer(open, @half_open.tag_at(slot))
   }
+
+  if not @has_allowance() { return none }
 
   if @half_open.is_full() { @half_open.remove_oldest() }
   tag = @tags.issue(flow)

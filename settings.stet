@@ -5,6 +5,8 @@ import ./tiny
 // Slots are numbered in 32 bits, and the quiet records' room is the sum of two of these.
 pub type Capacity = Int where 1 <= it < 1 << 31
 
+pub type Allowance = Int where 1 <= it <= 1_000_000_000
+
 // All the tables on a wire have to agree on `max_packet_lifetime` and `timeout`.
 pub data Settings {
   // The longest time from a table returning a packet to another being given its last copy.
@@ -30,6 +32,9 @@ pub data Settings {
 
   // Connections in their quiet period. That's never cut short, so new connections wait instead.
   max_quiet: Capacity = 100_000,
+
+  // How many new handshakes a restart note covers, from when it's taken.
+  allowance: Allowance = 1_000_000_000,
 }
   where 0s < max_packet_lifetime,
     0s < timeout,

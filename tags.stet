@@ -5,7 +5,7 @@ import siphash
 import ./flow_map { Flow }
 import ./packet { Tag, no_tag }
 
-pub type TagSource { secret: [u8; 16], pub readonly issued: Int = 0 } where issued >= 0
+pub type TagSource { pub readonly secret: [u8; 16], pub readonly issued: Int = 0 } where issued >= 0
 
 pub fn TagSource.new(secret: [u8; 16]) -> TagSource { TagSource { secret } }
 

@@ -29,6 +29,17 @@ pub fn new_server(settings: Settings = small) -> Table {
   server
 }
 
+// Returns an open to the server from one of the client's ports, with no table behind it.
+pub fn open_from(port: u16) -> Packet {
+  Packet {
+    kind: :open,
+    from: Endpoint { ..client_end, port },
+    to: server_end,
+    from_tag: 7,
+    to_tag: 0,
+  }
+}
+
 pub fn sent(output: Output) -> Packet { output.send else panic("no packet was sent") }
 
 pub fn answer(edit table: Table, packet: Packet) -> Packet { sent(table.receive(packet)) }

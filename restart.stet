@@ -1,0 +1,79 @@
+// Restart notes: giving them, hearing that they're stored, and counting what they allow.
+
+part of conntable
+
+pub const note_size = note.note_size
+
+pub type NotReady {}
+
+NotReady is Shown {
+  fn text(self) -> Text {
+    "a table that was made without a note gives none until it's ready"
+  }
+}
+
+pub type ReportError = damaged | other_table | outdated
+
+ReportError is Shown {
+  fn text(self) -> Text {
+    match self {
+      :damaged => "the restart note is damaged"
+      :other_table => "the restart note is from another table"
+      :outdated => "the restart note covers less than one that's already been reported"
+    }
+  }
+}
+
+// How far the table may count its handshakes.
+type Cover =
+  | unlimited     // It was made without a note, and has given none.
+  | up_to(Count)  // It's held to the note with this limit.
+
+// The limits of the first and the latest note that a table has given.
+data NotesGiven { first: Count, latest: Count }
+
+// Returns a note that covers `allowance` handshakes from now. Store it, and then call
+// `report_stored`. It holds the secret, so keep it as private.
+pub fn Table.take_note(edit self) -> [u8; note_size] fails NotReady {
+  if @cover is :unlimited and not @is_ready() { fail NotReady {} }
+
+  limit = @tags.issued + @settings.allowance
+
+  // The host may crash between storing this and reporting it, so it has to hold from now.
+  if @cover is :unlimited { @cover = :up_to(limit) }
+  first_limit = @notes_given?.first else limit
+  @notes_given = NotesGiven { first: first_limit, latest: limit }
+  Note { secret: @tags.secret, host: @host, first_limit, limit }.encode()
+}
+
+// Says that a note from `take_note` would now survive a power cut, so its allowance can be used.
+pub fn Table.report_stored(edit self, bytes: [u8]) fails ReportError {
+  stored = Note.decode(bytes) else fail ReportError.damaged
+  if not @is_own(stored) { fail ReportError.other_table }
+  if @cover is :up_to(limit) and stored.limit < limit { fail ReportError.outdated }
+
+  @cover = :up_to(stored.limit)
+}
+
+// Returns how many more handshakes may begin, or none for a table that has never had a note.
+pub fn Table.handshakes_left(self) -> Int? {
+  match @cover {
+    :unlimited => none
+    :up_to(limit) => limit - @tags.issued
+  }
+}
+
+// Whether half the allowance or less is left. Taking a note isn't enough to end that: report it.
+pub fn Table.wants_note(self) -> Bool {
+  @handshakes_left() is some(left) and left <= @settings.allowance / 2
+}
+
+fn Table.has_allowance(self) -> Bool { @handshakes_left() != 0 }
+
+fn Table.is_own(self, stored: Note) -> Bool {
+  stored.host == @host
+    and stored.secret == @tags.secret
+    and @notes_given is some(given)
+    and stored.first_limit == given.first
+    and given.first <= stored.limit <= given.latest
+}
