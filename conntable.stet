@@ -53,7 +53,8 @@ pub type ConnectError = starting | in_use | quiet | full | needs_note
 ConnectError is Shown {
   fn text(self) -> Text {
     match self {
-      :starting => "the table is new, and is waiting for packets from before a reboot to die out"
+      :starting =>
+        "the table is new, and is waiting out its quiet period or for its note to be stored"
       :in_use => "there's already a connection between those ports"
       :quiet => "the last connection between those ports is still in its quiet period"
       :full => "the table has reached max_connections or max_quiet"
@@ -93,9 +94,9 @@ pub unique type Table {
     and @quiet.now == @now
     and @quiet.lifetime == @settings.quiet_period()
   claim every flow: Flow { @is_in_order(flow) }
-  // Rule 1, across a reboot: a new table begins nothing for a quiet period.
+  // Rule 1, across a reboot: a table begins nothing until it's ready.
   claim every flow: Flow {
-    @now >= @settings.quiet_period() or (@links.get(flow) is none and @half_open.get(flow) is none)
+    @is_ready() or (@links.get(flow) is none and @half_open.get(flow) is none)
   }
   claim @timers.is_valid()
   claim every slot: Slot { @timers.due_of(slot) is none or @links.is_live(slot) }
@@ -111,12 +112,17 @@ pub unique type Table {
 // Takes all the memory that the table will ever use. The secret should be random, since whoever
 // knows it can forge packets.
 pub fn Table.new(host: u32, secret: [u8; 16], settings: Settings) -> Table {
-  seed = tags.hash_seed(secret)
+  empty_table(host, TagSource(secret), :unlimited, settings)
+}
+
+fn empty_table(host: u32, source: TagSource, cover: Cover, settings: Settings) -> Table {
+  seed = tags.hash_seed(source.secret)
   period = settings.quiet_period()
   Table {
     host,
     settings,
-    tags: TagSource(secret),
+    tags: source,
+    cover,
     listening: List.filled(65_536 / 64, u64(0)),
     links: FlowMap.new(settings.max_connections, seed, Link.opening(no_tag, 0s, settings)),
     timers: Timers(settings.max_connections),
@@ -126,8 +132,15 @@ pub fn Table.new(host: u32, secret: [u8; 16], settings: Settings) -> Table {
 }
 
 // A new table can't know which tags it used before a reboot, so it treats every flow as recently
-// closed. It begins no connection until one quiet period has passed.
-pub fn Table.is_ready(self) -> Bool { @now >= @settings.quiet_period() }
+// closed. It begins no connection until one quiet period has passed. One that's made from a note
+// does know, and only waits until the next table would know of its tags too.
+pub fn Table.is_ready(self) -> Bool {
+  match @cover {
+    :unlimited => @now >= @settings.quiet_period()
+    :unreported => false
+    :up_to(_) => true
+  }
+}
 
 pub fn Table.listen(edit self, port: u16) {
   claim every other: u16 {
@@ -174,7 +187,7 @@ pub fn Table.connect(edit self, local_port: u16, peer: Endpoint) -> (Connection,
   // It's refused while the table is new or the ports are taken, and otherwise only if it's full,
   // or a new handshake would go past its note.
   claim succeeds
-    == (old @now >= @settings.quiet_period()
+    == ((old self).is_ready()
       and (old @links).get(wanted) is none
       and (old @quiet).get(wanted) is none
       and (old self).has_room()

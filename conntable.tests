@@ -21,3 +21,15 @@ test "each store's hash is seeded from the secret" (secret: [u8; 16]) {
   expect flow_map.seed_of(table.links) == seed
   expect tiny.seed_of(table.half_open) == seed and tiny.seed_of(table.quiet) == seed
 }
+
+test "a note that leaves no room to count is refused, and the last that does works" {
+  settings = Settings { max_packet_lifetime: 1s }
+  last = Note { secret: [1; 16], host: 1, first_limit: 1, limit: 1 << 62 }
+  made_up = Note { ..last, limit: each(last.limit + 1, Int.max_value()) }
+  expect Table.from_note(made_up.encode(), 1, settings) fails :damaged
+
+  var table = Table.from_note(last.encode(), 1, settings)
+  own = table.take_note()
+  table.report_stored(own)
+  expect table.handshakes_left() == 1_000_000_000
+}

@@ -1,8 +1,19 @@
-// Restart notes: giving them, hearing that they're stored, and counting what they allow.
+// Restart notes: giving them, restarting from them, and counting what they allow.
 
 part of conntable
 
 pub const note_size = note.note_size
+
+pub type RestartError = damaged | other_host
+
+RestartError is Shown {
+  fn text(self) -> Text {
+    match self {
+      :damaged => "the restart note is damaged"
+      :other_host => "the restart note is for another host"
+    }
+  }
+}
 
 pub type NotReady {}
 
@@ -27,10 +38,25 @@ ReportError is Shown {
 // How far the table may count its handshakes.
 type Cover =
   | unlimited     // It was made without a note, and has given none.
+  | unreported    // It was made from a note, and none of its own has been reported stored.
   | up_to(Count)  // It's held to the note with this limit.
 
 // The limits of the first and the latest note that a table has given.
 data NotesGiven { first: Count, latest: Count }
+
+// A table that started any later might count past the largest Int. No real note gets this far.
+const latest_start = 1 << 62
+
+// Makes a table that's ready as soon as a note of its own is reported stored. `bytes` has to be the
+// host's last reported note, or one taken after it, and no other table may be using it.
+pub fn Table.from_note(bytes: [u8], host: u32, settings: Settings) -> Table fails RestartError {
+  stored = Note.decode(bytes) else fail RestartError.damaged
+  if stored.limit > latest_start { fail RestartError.damaged }
+  if stored.host != host { fail RestartError.other_host }
+
+  // The last table may have used every tag that the note covers.
+  empty_table(host, TagSource(stored.secret, stored.limit), :unreported, settings)
+}
 
 // Returns a note that covers `allowance` handshakes from now. Store it, and then call
 // `report_stored`. It holds the secret, so keep it as private.
@@ -59,6 +85,7 @@ pub fn Table.report_stored(edit self, bytes: [u8]) fails ReportError {
 pub fn Table.handshakes_left(self) -> Int? {
   match @cover {
     :unlimited => none
+    :unreported => 0
     :up_to(limit) => limit - @tags.issued
   }
 }

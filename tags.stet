@@ -7,7 +7,10 @@ import ./packet { Tag, no_tag }
 
 pub type TagSource { pub readonly secret: [u8; 16], pub readonly issued: Int = 0 } where issued >= 0
 
-pub fn TagSource.new(secret: [u8; 16]) -> TagSource { TagSource { secret } }
+// After a restart, `issued` is as far as any earlier source with this secret may have counted.
+pub fn TagSource.new(secret: [u8; 16], issued: Int = 0) -> TagSource {
+  TagSource { secret, issued }
+}
 
 // Whether the counter has passed a flow's tag. It may have been issuing another flow's at the time.
 pub spec fn TagSource.has_used(self, flow: Flow, tag: Tag) -> Bool {

@@ -29,6 +29,24 @@ pub fn new_server(settings: Settings = small) -> Table {
   server
 }
 
+// Takes a note, reports it stored, and returns it.
+pub fn store_note(edit table: Table) -> [u8; conntable.note_size] {
+  note = table.take_note()
+  table.report_stored(note)
+  note
+}
+
+// Makes a table from the note on a disk, and stores and reports its own.
+pub fn restart(
+  edit disk: [u8; conntable.note_size],
+  host: u32,
+  settings: Settings = small,
+) -> Table {
+  var table = Table.from_note(disk, host, settings)
+  disk = store_note(edit table)
+  table
+}
+
 // Returns an open to the server from one of the client's ports, with no table behind it.
 pub fn open_from(port: u16) -> Packet {
   Packet {
