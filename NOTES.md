@@ -49,6 +49,8 @@ None.
 - The note that a table was made from is another table's, so reporting it is refused. A table knows
   its own notes by their host, their secret and what they cover, so two tables that were made and
   used alike give the same notes.
+- The last reported note can still be used after an ordinary table has run, even one with the same
+  secret, unless a note of that table's was reported.
 - A report that's wrong in several ways is refused as damaged first, and then as another table's.
 - A note that has counted past 2^62 handshakes can't be restarted from, and is refused as damaged.
-  That takes over four billion restarts.
+  That takes over two billion restarts.

@@ -44,6 +44,10 @@ type Cover =
 // The limits of the first and the latest note that a table has given.
 data NotesGiven { first: Count, latest: Count }
 
+// Ordinary tables count from zero, and would take thousands of years to get this far. So a
+// restarted table keeps clear of their tags, even if one had its secret and stored no note.
+const earliest_start = 1 << 61
+
 // A table that started any later might count past the largest Int. No real note gets this far.
 const latest_start = 1 << 62
 
@@ -55,7 +59,8 @@ pub fn Table.from_note(bytes: [u8], host: u32, settings: Settings) -> Table fail
   if stored.host != host { fail RestartError.other_host }
 
   // The last table may have used every tag that the note covers.
-  empty_table(host, TagSource(stored.secret, stored.limit), :unreported, settings)
+  source = TagSource(stored.secret, max(stored.limit, earliest_start))
+  empty_table(host, source, :unreported, settings)
 }
 
 // Returns a note that covers `allowance` handshakes from now. Store it, and then call

@@ -194,3 +194,14 @@ test "a peer's ports still rest after we restart" {
   client = restart(edit disk, 1, usual)
   expect server.receive(client.connect(5000, server_end).1) == Output {}
 }
+
+test "a restart repeats no tag of an ordinary table that had the same secret since the note" {
+  var earlier = new_table(1, four), disk = store_note(edit earlier), between = new_table(1, four)
+  used = List.filled_by(9, _ => {
+    (connection, open) = between.connect(5000, server_end) catch _ { panic("the ports are free") }
+    _ = between.abort(connection)
+    open.from_tag
+  })
+
+  expect not used.has(restart(edit disk, 1, four).connect(5000, server_end).1.from_tag)
+}
