@@ -41,6 +41,7 @@ None.
 - A `connect` only pairs with a peer that answers its open. If a confirm gets there first, it opens
   again at once.
 - A reset doesn't end a `connect` that has no peer yet, but that never pairs with its sender.
+  If a peer restarts and resets it again, it takes no offer for one packet lifetime, and retries.
 - A host that restarts and connects on the same ports can meet the half-open record of its last
   attempt. If that attempt's confirm or reset reaches the record first, the `connect` can end as
   `reset`.

@@ -36,9 +36,11 @@ pub type Link {
   pub readonly state: State,
   pub readonly tag: Tag,
   pub readonly peer_tag: Tag,
-  // A peer that reset us while we were opening. There's only one, since its ports then rest for
-  // longer than we go on opening.
+  // The latest peer that reset us while we were opening. Its ports then rest for longer than we go
+  // on opening, so there's only another if its host restarts.
   departed_tag: Tag? = none,
+  // By then, the packets of all the peers that departed before that one are gone.
+  takes_offers_from: Duration = 0s,
   pub readonly is_queued: Bool = false,
   is_close_unreported: Bool = false,
   pub readonly due: Duration = 0s,
@@ -117,8 +119,20 @@ pub fn Link.hear(edit self, packet: Packet, now: Duration, settings: Settings) -
         and not @owns(Packet { ..packet, kind: :offer }))
   }
 
+  // Rule 1: if it forgets such a sender, it pairs with nobody until a packet's lifetime has passed.
+  claim if old @departed_tag is not none and @departed_tag != old @departed_tag {
+    @takes_offers_from == now + settings.max_packet_lifetime + 1us
+  }
+
+  claim if now < old @takes_offers_from { @has_peer() == old @has_peer() }
+
   had_peer = @has_peer()
-  reaction = if had_peer { @hear_peer(packet.kind) } else { @hear_first_answer(packet) }
+  reaction = if had_peer {
+    @hear_peer(packet.kind)
+  } else {
+    @hear_first_answer(packet, now, settings)
+  }
+
   if @state.asks is :probe {
     @wait = none
     @due = now + settings.keepalive
@@ -196,12 +210,21 @@ fn Link.hear_close_ack(edit self) -> Change? {
   if @state is :finishing { :ended(:closed) } else { none }
 }
 
-fn Link.hear_first_answer(edit self, packet: Packet) -> Reaction {
+fn Link.hear_first_answer(
+  edit self,
+  packet: Packet,
+  now: Duration,
+  settings: Settings,
+) -> Reaction {
   if packet.kind is :refuse { return Reaction { change: :ended(:refused) } }
 
   // A peer took up our offer and then gave up, so its confirm mustn't connect us. We carry on,
   // since the reset could also be for a connection that had our tag before a reboot.
   if packet.kind is :reset {
+    if @departed_tag is some(earlier) and earlier != packet.from_tag {
+      @takes_offers_from = now + settings.max_packet_lifetime + 1us
+    }
+
     @departed_tag = packet.from_tag
     return Reaction {}
   }
@@ -209,6 +232,9 @@ fn Link.hear_first_answer(edit self, packet: Packet) -> Reaction {
   // Both ends opened. But our tag may have been on offer before we did, so this confirm may be from
   // a connection that was over by then. If its sender is still there, it'll answer an open.
   if packet.kind is :confirm { return Reaction { reply: :open } }
+
+  // This offer may be from a peer that has departed. One that's still there will answer a retry.
+  if now < @takes_offers_from { return Reaction {} }
 
   @peer_tag = packet.from_tag
   @state = :confirming

@@ -20,7 +20,7 @@ pub data Full {
   peer_tag: u64,
   is_handed_over: Bool,
   owes_peer_closed: Bool = false,
-  last_reset_by: u64? = none,
+  resets: List<(u64, Duration)> = [],  // Who reset it while it was opening, and when.
   next_send: Duration = 0s,
   deadline: Duration? = none,
   retries: Int = 0,
@@ -143,6 +143,18 @@ table transition(state: State, kind: Kind) -> (State?, Kind?, News?) {
   _            | _                  => (state, none, none)
 }
 
+// Whether, within a packet's lifetime, a reset came from another sender than the one before it.
+fn Plain.has_new_resetter(self, full: Full) -> Bool {
+  for at in 1..full.resets.size {
+    (sender, heard) = full.resets[at]
+    if sender != full.resets[at - 1].0 and @now - heard <= @settings.max_packet_lifetime {
+      return true
+    }
+  }
+
+  false
+}
+
 pub fn Plain.receive(
   edit self,
   peer: u32,
@@ -169,15 +181,16 @@ pub fn Plain.receive(
     }
 
     if full.state is :opening and kind is :reset and ours == full.tag {
-      @full[at].last_reset_by = theirs
+      @full[at].resets.push((theirs, @now))
     }
 
     is_expected = if full.state is :opening {
-      kind is :refuse or (kind is :offer | :confirm and theirs != full.last_reset_by)
+      kind is :refuse or (kind is :offer | :confirm and theirs != full.resets.last()?.0)
     } else {
       theirs == full.peer_tag and kind != :refuse
     }
 
+    if full.state is :opening and kind is :offer and @has_new_resetter(full) { return Did {} }
     return if is_expected and ours == full.tag { @advance(at, kind, theirs) } else { reset }
   }
 
