@@ -1,11 +1,13 @@
 // Two hosts use one or three pairs of ports over and over, on a rough wire, while they reboot and
 // are flooded. A referee numbers each end of each connection, and marks every packet with who sent
 // it and when. It never looks at a tag, and a host's tags repeat after each reboot.
+// Hosts that keep notes mostly restart from one, and choose any that they're allowed to.
 //
 // A half-open record is an end too. A confirm or a `connect` gives that same end a full record. But
 // to the application a connection begins with its `connect`, and any that's over is an earlier one.
 
-import conntable { Connection, Endpoint, Event, Holding, Output, Packet, Settings, Table }
+import arrays
+import conntable { Connection, Counts, Endpoint, Event, Holding, Output, Packet, Settings, Table }
 import random
 import ../wire { Conditions, Wire }
 import ./helpers { boot }
@@ -27,6 +29,7 @@ fn draw_settings(edit rng: random.Rng, pairs: Int) -> Settings {
     max_connections: 1 + rng.below(pairs),
     max_half_open: 2,
     max_quiet: 1 + rng.below(pairs),
+    allowance: if rng.chance(0.7) { 1 + rng.below(4) } else { 1_000_000_000 },
   }
 }
 
@@ -35,7 +38,8 @@ type EndId = Int
 type End {
   partner: EndId? = none,
   offered_by: EndId? = none,  // Whose offer it took up.
-  oldest_peer: EndId = 0,     // The peer's ends before this one were over when it called `connect`.
+  oldest_peer: EndId = 0,  // The peer's ends before this one were over when it called `connect`.
+  last_crash: Int,  // Packets before this serial were sent before a crash that came before it.
   is_live: Bool = true,
   has_closed: Bool = false,
   resets_heard: List<EndId> = [],  // The ends whose last word has reached this one.
@@ -48,7 +52,13 @@ type Marked {
   last_word_to: EndId? = none,  // For the reset that an end finishes with, the end that it's for.
 }
 
-type Host { table: Table, booted_at: Duration = 0s }
+type Host {
+  table: Table,
+  booted_at: Duration = 0s,
+  first_serial: Int = 0,                        // Packets before this were sent before it booted.
+  notes: List<[u8; conntable.note_size]> = [],  // The last one reported, and those taken since.
+  inherited: Int = 0,                           // How many of those are from earlier tables.
+}
 
 // One host's side of a pair of ports. Seat n faces seat n ^ 1.
 type Seat {
@@ -73,10 +83,17 @@ type World {
 }
 
 // How often each host does each thing, as a chance per step.
-type Habits { connect: F64, accept: F64, close: F64, abort: F64, reboot: F64, flood: F64 }
+type Habits {
+  connect: F64,
+  accept: F64,
+  close: F64,
+  abort: F64,
+  reboot: F64,
+  flood: F64,
+  note: F64,
+}
 
-fn listening_table(side: Int, settings: Settings) -> Table {
-  var table = boot(u32(side), settings)
+fn listening(side: Int, take table: Table) -> Table {
   for ports in port_pairs { table.listen(ports[side]) }
   table
 }
@@ -93,8 +110,8 @@ fn World.new(seed: Int, pairs: Int) -> World {
 
   settings = draw_settings(edit rng, pairs)
   hosts = [
-    Host { table: listening_table(0, settings) },
-    Host { table: listening_table(1, settings) },
+    Host { table: listening(0, boot(0, settings)) },
+    Host { table: listening(1, boot(1, settings)) },
   ]
 
   var seats = List<Seat>()
@@ -140,13 +157,16 @@ fn World.send(edit self, packet: Packet?) {
   @packets_sent += 1
 }
 
+fn World.last_crash(self) -> Int { max(@hosts[0].first_serial, @hosts[1].first_serial) }
+
 // Notices an end beginning or ending.
 fn World.observe(edit self, at: Int) {
   has_end = @view(at).holding is not :nothing
+  last_crash = @last_crash()
   edit seat = @seats[at]
   if has_end and seat.end is none {
     seat.end = @ends.size
-    @ends.push(End {})
+    @ends.push(End { last_crash })
   } else if not has_end and seat.end is some(end) {
     @ends[end].is_live = false
     (seat.end, seat.connection, seat.first_fresh_serial) = (none, none, @packets_sent)
@@ -196,9 +216,9 @@ fn World.judge_arrival(edit self, at: Int, marked: Marked, before: View, output:
     @ends[receiver].resets_heard.push(sender)
   }
 
-  // Rule 5: a reset only ends a handshake that the peer has left.
+  // Rule 5: a reset only ends a handshake that the peer has left. It may have restarted since.
   if marked.packet.kind is :reset and (before.holding, after.holding) == (:half_open, :nothing) {
-    expect @view(at ^ 1).holding is :nothing
+    expect @view(at ^ 1).holding is :nothing or marked.serial < @hosts[(at ^ 1) % 2].first_serial
   }
 
   if output.deliver_to is not none { expect output.deliver_to == @seats[at].connection }
@@ -211,10 +231,13 @@ fn World.judge_packet(edit self, at: Int, marked: Marked) {
   // Rule 1: the packet isn't from the time of an earlier connection.
   expect marked.serial >= @seats[at].first_fresh_serial
 
+  // Rule 8: it isn't from before a crash, at either host, that came before this connection.
+  receiver = @seats[at].end else panic("only an end can accept a packet")
+  expect marked.serial >= @ends[receiver].last_crash
+
   // These may come from a host that has no connection, and don't pair anyone.
   if marked.packet.kind is :refuse | :reset { return }
   sender = marked.sender else return
-  receiver = @seats[at].end else panic("only an end can accept a packet")
 
   // Rule 1: a `connect` hears nothing from a connection that was over before it was called.
   expect sender >= @ends[receiver].oldest_peer
@@ -262,13 +285,44 @@ fn World.judge_event(edit self, side: Int, event: Event) {
 }
 
 fn World.maybe_reboot(edit self, side: Int, habits: Habits) {
-  // Reboots come far more often in the middle of a connection, where they can do harm.
-  is_idle = @hosts[side].table.counts().connections == 0
+  // Reboots come far more often in the middle of a connection, where they can do harm. With a note,
+  // so can one while ports are resting.
+  Counts { connections, quiet, .. } = @hosts[side].table.counts()
+  is_idle = connections == 0 and (quiet == 0 or @hosts[side].notes.is_empty())
   if not @rng.chance(if is_idle { habits.reboot / 30.0 } else { habits.reboot }) { return }
 
-  @hosts[side] = Host { table: listening_table(side, @hosts[side].table.settings), booted_at: @now }
+  (settings, notes) = (@hosts[side].table.settings, copy @hosts[side].notes)
+  table = if @rng.chance(0.9) and @rng.choice(notes) is some(note) {
+    Table.from_note(note, u32(side), settings)
+  } else {
+    boot(u32(side), settings)
+  }
+
+  @hosts[side] = Host {
+    table: listening(side, table),
+    booted_at: @now,
+    first_serial: @packets_sent,
+    notes,
+    inherited: notes.size,
+  }
+
   for at in side..@seats.size by 2 { @seats[at].first_fresh_serial = @packets_sent }
   @observe_host(side)
+}
+
+// Notes are taken and reported at separate moments, so that a crash can fall anywhere.
+fn World.keep_notes(edit self, side: Int, habits: Habits) {
+  edit host = @hosts[side]
+  if @rng.chance(habits.note) and (host.table.wants_note() or @rng.chance(0.05)) {
+    host.notes.push(host.table.take_note() catch conntable.NotReady(_) { return })
+  }
+
+  if @rng.chance(habits.note) and host.notes.size > host.inherited {
+    at = host.inherited + @rng.below(host.notes.size - host.inherited)
+    host.table.report_stored(host.notes[at])
+    host.notes.remove_range(0, at)
+    host.inherited = 0
+  }
 }
 
 fn World.act(edit self, at: Int, habits: Habits) {
@@ -292,6 +346,7 @@ fn World.act(edit self, at: Int, habits: Habits) {
     @seats[at].connection = connection
     end = @seats[at].end else panic("it has just connected")
     @ends[end].oldest_peer = @seats[at ^ 1].end else @ends.size
+    @ends[end].last_crash = @last_crash()
     @send(open)
   }
 }
@@ -319,14 +374,18 @@ fn World.run(edit self, time: Duration, habits: [Habits; 2]) {
     }
 
     while @wire.next(@now) is some(marked) { @deliver(marked) }
-    for side in 0..2 { @maybe_reboot(side, habits[side]) }
+    for side in 0..2 {
+      @maybe_reboot(side, habits[side])
+      @keep_notes(side, habits[side])
+    }
+
     for at in 0..@seats.size { @act(at, habits[at % 2]) }
   }
 }
 
 fn World.rate(edit self, choices: [F64]) -> F64 { choices[@rng.below(choices.size)] }
 
-fn World.draw_habits(edit self) -> Habits {
+fn World.draw_habits(edit self, keeps_notes: Bool) -> Habits {
   Habits {
     connect: @rate([0.0, 0.1, 1.0]),
     accept: @rate([0.05, 1.0]),
@@ -334,6 +393,7 @@ fn World.draw_habits(edit self) -> Habits {
     abort: @rate([0.0, 0.01, 0.1]),
     reboot: @rate([0.0, 0.03, 0.3]),
     flood: @rate([0.0, 0.0, 0.3]),
+    note: if keeps_notes { @rate([0.1, 0.5, 1.0]) } else { 0.0 },
   }
 }
 
@@ -349,14 +409,55 @@ test "they hold too when three pairs of ports compete for room" (seed: Int) {
   play(seed, port_pairs.size)
 }
 
-fn play(seed: Int, pairs: Int) {
+test "they hold when one host or both restart from notes" (seed: Int, has_peer_notes: Bool) {
+  set_time_limit(120s)
+
+  play(seed, 1, [true, has_peer_notes])
+}
+
+test "they hold when three pairs of ports compete for a note's allowance" (seed: Int) {
+  set_time_limit(120s)
+
+  play(seed, port_pairs.size, [true, true])
+}
+
+test "they hold when a host aborts and restarts whenever it has found a peer" (seed: Int) {
+  set_time_limit(120s)
+
+  var world = World.new(seed, 1)
+  calm = Habits {
+    connect: 1.0,
+    accept: 1.0,
+    close: 0.0,
+    abort: 0.0,
+    reboot: 0.0,
+    flood: 0.0,
+    note: 1.0,
+  }
+
+  world.run(1s, [calm, calm])
+  for _ in 0..2000 {
+    world.run(step, [calm, calm])
+    if world.view(1).state is none | some(:opening) { continue }
+    world.act(1, Habits { ..calm, abort: 1.0 })
+    world.maybe_reboot(1, Habits { ..calm, reboot: 1.0 })
+  }
+}
+
+fn play(seed: Int, pairs: Int, keeps_notes: [Bool; 2] = [false, false]) {
   var world = World.new(seed, pairs)
-  for _ in 0..3 { world.run(10s, [world.draw_habits(), world.draw_habits()]) }
+  for _ in 0..3 {
+    world.run(10s, [world.draw_habits(keeps_notes[0]), world.draw_habits(keeps_notes[1])])
+  }
 
   // Rule 7: once the wire is mended and the applications close, nothing is left behind.
   world.wire.conditions = Conditions { delay: step, max_delay: step }
-  tidy = Habits { connect: 0.0, accept: 1.0, close: 1.0, abort: 0.0, reboot: 0.0, flood: 0.0 }
-  world.run(6s, [tidy, tidy])
+  tidy = arrays.map(keeps_notes, has_notes => {
+    note = if has_notes { 1.0 } else { 0.0 }
+    Habits { connect: 0.0, accept: 1.0, close: 1.0, abort: 0.0, reboot: 0.0, flood: 0.0, note }
+  })
+
+  world.run(6s, tidy)
   for host in world.hosts {
     counts = host.table.counts()
     expect counts.connections == 0 and counts.half_open == 0 and counts.quiet == 0
@@ -365,7 +466,6 @@ fn play(seed: Int, pairs: Int) {
   // Rule 5: both then open at once on one pair, and get one connection, which closes cleanly.
   world.seats.truncate(2)
   (ends, clean_closes) = (world.ends.size, world.clean_closes)
-  eager = Habits { ..tidy, connect: 1.0 }
-  world.run(200ms, [eager, eager])
+  world.run(200ms, arrays.map(tidy, habits => Habits { ..habits, connect: 1.0 }))
   expect world.ends.size == ends + 2 and world.clean_closes == clean_closes + 2
 }
