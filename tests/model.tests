@@ -3,7 +3,7 @@
 
 import conntable { Connection, Counts, Endpoint, Event, Kind, Output, Packet, Settings, Table }
 import random
-import ./plain { Did, News, Plain, local_port }
+import ./plain { Did, News, Plain, PlainNote, local_port }
 
 const peers = 8
 
@@ -16,6 +16,7 @@ const settings = Settings {
   backlog: 2,
   max_half_open: 3,
   max_quiet: 3,
+  allowance: 5,
 }
 
 type Pair {
@@ -23,6 +24,7 @@ type Pair {
   model: Plain,
   handed_over: List<Connection> = [],
   last_tags: [u64; peers] = [0; peers],  // The latest that each peer was offered or opened with.
+  notes: List<([u8; conntable.note_size], PlainNote)> = [],
 }
 
 // Each peer has others that differ from it only in their host, their port or our own port.
@@ -130,9 +132,44 @@ fn Pair.listen(edit self, port: u16, is_listening: Bool) {
   }
 }
 
+fn Pair.take_note(edit self) {
+  if @model.take_note() is some(note) {
+    @notes.push((@table.take_note(), note))
+  } else {
+    expect @table.take_note() fails conntable.NotReady {}
+  }
+}
+
+fn Pair.report(edit self, age: Int) {
+  (bytes, note) = @notes.get(@notes.size - 1 - age) else return
+  @table.report_stored(bytes) catch refusal {
+    expect @model.report(note) == refusal
+    return
+  }
+
+  expect @model.report(note) is none
+}
+
+// The old handles are kept, and mustn't reach the new table's connections.
+fn Pair.restart(edit self) {
+  (bytes, _) = @notes.last() else return
+  @table = Table.from_note(bytes, 99, settings)
+  @model = Plain { settings, restarts: @model.restarts + 1 }
+}
+
 test "the table agrees with its plain version" (seed: Int, secret: [u8; 16]) {
   set_time_limit(120s)
 
+  compare(seed, secret, keeps_notes: false)
+}
+
+test "they agree too when it gives notes and restarts from them" (seed: Int, secret: [u8; 16]) {
+  set_time_limit(120s)
+
+  compare(seed, secret, keeps_notes: true)
+}
+
+fn compare(seed: Int, secret: [u8; 16], keeps_notes: Bool) {
   var rng = random.new(seed)
   var pair = Pair { table: Table(99, secret, settings), model: Plain { settings } }
   for _ in 0..2000 {
@@ -150,6 +187,15 @@ test "the table agrees with its plain version" (seed: Int, secret: [u8; 16]) {
       else => pair.pass(rng.below(if rng.chance(0.1) { 150 } else { 8 }) * 1ms)
     }
 
+    if keeps_notes {
+      if rng.chance(0.03) { pair.take_note() }
+      if rng.chance(0.05) { pair.report(age: rng.below(3)) }
+      if rng.chance(0.002) { pair.restart() }
+    }
+
+    left = pair.model.left()
+    expect pair.table.is_ready() == pair.model.is_ready() and pair.table.handshakes_left() == left
+    expect pair.table.wants_note() == (left is some(count) and 2 * count <= settings.allowance)
     expect pair.table.counts() == Counts {
       connections: pair.model.full.size,
       awaiting_accept: pair.model.full.count(full => not full.is_handed_over),

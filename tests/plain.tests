@@ -26,6 +26,9 @@ pub data Full {
   retries: Int = 0,
 }
 
+// A note is just which table gave it, and how many handshakes that had begun.
+pub data PlainNote { restarts: Int, begun: Int }
+
 // `full` is in order of arrival, which is also the order of acceptance.
 pub data Plain {
   settings: Settings,
@@ -34,10 +37,38 @@ pub data Plain {
   full: List<Full> = [],
   half_open: List<Tiny> = [],
   quiet: List<Tiny> = [],
+  restarts: Int = 0,
+  begun: Int = 0,
+  first_note: PlainNote? = none,
+  reported: PlainNote? = none,
 }
 
 fn Plain.period(self) -> Duration {
   @settings.max_packet_lifetime + @settings.timeout + @settings.max_packet_lifetime
+}
+
+pub fn Plain.is_ready(self) -> Bool {
+  if @restarts == 0 { @now >= @period() } else { @reported is not none }
+}
+
+pub fn Plain.left(self) -> Int? {
+  if @restarts > 0 and @reported is none { return 0 }
+  note = try (@reported else @first_note)
+  @settings.allowance - (@begun - note.begun)
+}
+
+pub fn Plain.take_note(edit self) -> PlainNote? {
+  if @restarts == 0 and not @is_ready() { return none }
+  note = PlainNote { restarts: @restarts, begun: @begun }
+  if @first_note is none { @first_note = note }
+  note
+}
+
+pub fn Plain.report(edit self, note: PlainNote) -> conntable.ReportError? {
+  if note.restarts != @restarts { return :other_table }
+  if @reported is some(last) and note.begun < last.begun { return :outdated }
+  @reported = note
+  none
 }
 
 fn Plain.has_room(self) -> Bool {
@@ -52,14 +83,17 @@ fn Plain.ask(edit self, at: Int) {
 }
 
 pub fn Plain.refusal(self, peer: u32) -> conntable.ConnectError? {
-  if @now < @period() { return :starting }
+  if not @is_ready() { return :starting }
   if @find(peer) is not none { return :in_use }
   if @quiet.any(tiny => tiny.peer == peer) { return :quiet }
-  if @has_room() { none } else { :full }
+  if not @has_room() { return :full }
+  if @left() == 0 and not @half_open.any(tiny => tiny.peer == peer) { :needs_note } else { none }
 }
 
 pub fn Plain.connect(edit self, peer: u32, new_tag: u64) -> Did {
-  tag = @half_open.first_where(tiny => tiny.peer == peer)?.tag else new_tag
+  known = @half_open.first_where(tiny => tiny.peer == peer)?.tag
+  tag = known else new_tag
+  if known is none { @begun += 1 }
   @half_open.retain(tiny => tiny.peer != peer)
   @full.push(Full { peer, state: :opening, tag, peer_tag: 0, is_handed_over: true })
   @ask(@full.size - 1)
@@ -199,11 +233,13 @@ pub fn Plain.receive(
     return if kind is :close { Did { send: (:close_ack, ours, theirs) } } else { Did {} }
   }
 
-  if @now < @period() { return reset }
+  if not @is_ready() { return reset }
   known = @half_open.first_where(tiny => tiny.peer == peer)?.tag
   is_listening = @listening.has(local_port(peer))
   if kind is :open {
     if not is_listening { return Did { send: (:refuse, ours, theirs) } }
+    if known is none and @left() == 0 { return Did {} }
+    if known is none { @begun += 1 }
     @half_open.retain(tiny => tiny.peer != peer)
     @half_open.push(Tiny { peer, tag: known else new_tag, since: @now })
     if @half_open.size > @settings.max_half_open { _ = @half_open.remove(0) }
