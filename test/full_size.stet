@@ -1,5 +1,6 @@
 // Fills a table with the default settings to every limit at once, floods it, and checks that
 // nothing was lost. It prints how long each phase took, which means most in an optimized build.
+// Then it does the same with a restarted table, whose note the flood uses up.
 
 import conntable { Connection, Counts, Endpoint, Output, Packet, Settings, Table }
 
@@ -43,8 +44,27 @@ fn timed<E>(name: Str, count: Int, work: fn() fails E) fails E {
 
 fn main() {
   var server = Table(server_end.host, [42; 16], settings)
-  server.listen(server_end.port)
   server.tick(settings.quiet_period())
+  Console.print("An ordinary table")
+  fill_and_flood(edit server)
+
+  server = Table.from_note(server.take_note(), server_end.host, Settings {
+    ..settings,
+    allowance: flood_size,
+  })
+
+  renew_note(edit server)
+  Console.print("A restarted table")
+  fill_and_flood(edit server)
+}
+
+fn renew_note(edit server: Table) {
+  note = server.take_note()
+  server.report_stored(note)
+}
+
+fn fill_and_flood(edit server: Table) {
+  server.listen(server_end.port)
 
   // Peers below `kept` stay connected, and the next `closed` come and go.
   (kept, closed) = (settings.max_connections - 1, settings.max_quiet)
@@ -62,9 +82,20 @@ fn main() {
     }
   })
 
+  has_note = server.handshakes_left() is not none
+  if has_note { renew_note(edit server) }
+  flood_end = tags.size + flood_size
   timed("opens in a flood", flood_size, () => {
-    for peer in tags.size..tags.size + flood_size { _ = open(edit server, peer) }
+    for peer in tags.size..flood_end { _ = open(edit server, peer) }
   })
+
+  if has_note {
+    timed("opens past the allowance", flood_size, () => {
+      for peer in flood_end..flood_end + flood_size {
+        check(server.receive(from_peer(peer, :open, 0)) == Output {}, "the note is used up")
+      }
+    })
+  }
 
   full = Counts { connections: kept, awaiting_accept: 0, half_open: 100_000, quiet: 100_000 }
   check(server.counts() == full, "the flood evicts only half-open connections")
