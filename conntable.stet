@@ -98,6 +98,14 @@ pub unique type Table {
   claim every flow: Flow {
     @is_ready() or (@links.get(flow) is none and @half_open.get(flow) is none)
   }
+  // Rule 8: it never counts past the note that it's held to, and only a report moves that on.
+  claim if @cover is :up_to(limit) { @tags.issued <= limit <= @next_limit() }
+  claim if @notes_given is some(given) {
+    given.latest <= @next_limit() and (if @cover is :unreported { given.first == @next_limit() })
+  }
+  claim if @cover is :unlimited { @notes_given is none }
+  claim every pub method except [take_note, report_stored] { @cover == old @cover }
+  claim every pub method except [connect, receive] { @tags.issued == old @tags.issued }
   claim @timers.is_valid()
   claim every slot: Slot { @timers.due_of(slot) is none or @links.is_live(slot) }
   // Rules 1 and 2: a tag passes through its stages once. So none is used again on its flow after
@@ -116,6 +124,8 @@ pub fn Table.new(host: u32, secret: [u8; 16], settings: Settings) -> Table {
 }
 
 fn empty_table(host: u32, source: TagSource, cover: Cover, settings: Settings) -> Table {
+  proved require cover is not :up_to(_)
+
   seed = tags.hash_seed(source.secret)
   period = settings.quiet_period()
   Table {
@@ -192,6 +202,11 @@ pub fn Table.connect(edit self, local_port: u16, peer: Endpoint) -> (Connection,
       and (old @quiet).get(wanted) is none
       and (old self).has_room()
       and ((old self).handshakes_left() != 0 or (old @half_open).get(wanted) is not none))
+
+  // It uses one of the allowance, unless it takes over a half-open record.
+  claim if succeeds {
+    @tags.issued == old @tags.issued + Int((old @half_open).get(wanted) is none)
+  }
 
   flow = Flow { peer_host: peer.host, peer_port: peer.port, local_port }
   if not @is_ready() { fail ConnectError.starting }
@@ -368,6 +383,7 @@ pub fn Table.receive(edit self, incoming: Packet) -> Output {
   spec is_stranger = not (old self).was_expecting(incoming)
   spec was = (old self).stage(flow_of(incoming), incoming.to_tag)
   spec state = (old @links).get(flow_of(incoming))?.value.state
+  spec was_unoffered = (old @half_open).get(flow_of(incoming)) is none
 
   claim never allocates
 
@@ -448,6 +464,14 @@ pub fn Table.receive(edit self, incoming: Packet) -> Output {
   claim if result.event is some(:ended(_, :closed)) {
     (state, incoming.kind) is (some(:half_closed), :close) | (some(:finishing), :close_ack)
       and @has_just_gone_quiet(flow_of(incoming))
+  }
+
+  // Only a new half-open record uses any allowance. With none left, an open from new ports changes
+  // nothing.
+  claim @tags.issued
+    == old @tags.issued + Int(was_unoffered and @half_open.get(flow_of(incoming)) is not none)
+  claim if incoming.kind is :open and was_unoffered and (old self).handshakes_left() == 0 {
+    identical(self, old self)
   }
 
   if incoming.to.host != @host { return Output {} }

@@ -48,3 +48,5 @@ pub fn Note.decode(bytes: [u8]) -> Note? {
 
 // This only has to find accidents, so its key is no secret.
 fn checksum(bytes: [u8]) -> u64 { siphash.siphash([0; 16], bytes) }
+
+pub proof fn reads_back(note: Note) { claim Note.decode(note.encode()) == note }

@@ -13,6 +13,8 @@ pub type Call =
   | tick(Duration)
   | next_due
   | receive(Packet)
+  | take_note
+  | report_stored([u8; conntable.note_size])
 
 // Makes a call, and returns the connection that it hands to the application, if it does.
 fn make(edit table: Table, call: Call) -> Connection? {
@@ -32,6 +34,8 @@ fn make(edit table: Table, call: Call) -> Connection? {
     :tick(now) => table.tick(now)
     :next_due => _ = table.next_due()
     :receive(packet) => _ = table.receive(packet)
+    :take_note => _ = table.take_note() catch _ { return none }
+    :report_stored(note) => table.report_stored(note) catch _ {}
   }
 
   none

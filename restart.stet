@@ -54,6 +54,12 @@ const latest_start = 1 << 62
 // Makes a table that's ready as soon as a note of its own is reported stored. `bytes` has to be the
 // host's last reported note, or one taken after it, and no other table may be using it.
 pub fn Table.from_note(bytes: [u8], host: u32, settings: Settings) -> Table fails RestartError {
+  claim succeeds
+    == (Note.decode(bytes) is some(read) and read.limit <= latest_start and read.host == host)
+  claim if succeeds {
+    not result.is_ready() and result.host == host and result.now == 0s
+  }
+
   stored = Note.decode(bytes) else fail RestartError.damaged
   if stored.limit > latest_start { fail RestartError.damaged }
   if stored.host != host { fail RestartError.other_host }
@@ -66,6 +72,16 @@ pub fn Table.from_note(bytes: [u8], host: u32, settings: Settings) -> Table fail
 // Returns a note that covers `allowance` handshakes from now. Store it, and then call
 // `report_stored`. It holds the secret, so keep it as private.
 pub fn Table.take_note(edit self) -> [u8; note_size] fails NotReady {
+  claim fails == (old @cover is :unlimited and not (old self).is_ready())
+  claim if fails { identical(self, old self) }
+
+  // Only an ordinary table's first note counts before it's reported.
+  claim if succeeds {
+    @handshakes_left() == ((old self).handshakes_left() else @settings.allowance)
+  }
+
+  claim @is_ready() == (old self).is_ready()
+
   if @cover is :unlimited and not @is_ready() { fail NotReady {} }
 
   limit = @tags.issued + @settings.allowance
@@ -79,6 +95,13 @@ pub fn Table.take_note(edit self) -> [u8; note_size] fails NotReady {
 
 // Says that a note from `take_note` would now survive a power cut, so its allowance can be used.
 pub fn Table.report_stored(edit self, bytes: [u8]) fails ReportError {
+  claim if fails { identical(self, old self) }
+  claim if succeeds {
+    @is_ready()
+      and @handshakes_left() is some(left)
+      and left >= ((old self).handshakes_left() else 0)
+  }
+
   stored = Note.decode(bytes) else fail ReportError.damaged
   if not @is_own(stored) { fail ReportError.other_table }
   if @cover is :up_to(limit) and stored.limit < limit { fail ReportError.outdated }
@@ -88,6 +111,8 @@ pub fn Table.report_stored(edit self, bytes: [u8]) fails ReportError {
 
 // Returns how many more handshakes may begin, or none for a table that has never had a note.
 pub fn Table.handshakes_left(self) -> Int? {
+  claim if result is some(left) { 0 <= left <= @settings.allowance }
+
   match @cover {
     :unlimited => none
     :unreported => 0

@@ -134,3 +134,6 @@ spec fn Table.is_sent_by(self, outgoing: Packet, connection: Connection) -> Bool
 }
 
 spec fn Table.has_just_gone_quiet(self, flow: Flow) -> Bool { @quiet.get(flow)?.since == @now }
+
+// The limit that a note would have, if it were taken now.
+spec fn Table.next_limit(self) -> Int { @tags.issued + @settings.allowance }
