@@ -106,6 +106,9 @@ pub unique type Table {
   claim if @cover is :unlimited { @notes_given is none }
   claim every pub method except [take_note, report_stored] { @cover == old @cover }
   claim every pub method except [connect, receive] { @tags.issued == old @tags.issued }
+  claim every pub method {
+    @tags.secret == old @tags.secret and @tags.issued >= old @tags.issued
+  }
   claim @timers.is_valid()
   claim every slot: Slot { @timers.due_of(slot) is none or @links.is_live(slot) }
   // Rules 1 and 2: a tag passes through its stages once. So none is used again on its flow after
@@ -524,7 +527,7 @@ fn reset_for(incoming: Packet) -> Packet? {
   }
 }
 
-fn flow_of(incoming: Packet) -> Flow {
+internal fn flow_of(incoming: Packet) -> Flow {
   Flow {
     peer_host: incoming.from.host,
     peer_port: incoming.from.port,

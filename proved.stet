@@ -1,6 +1,8 @@
-// Rules 1 and 2, for any run of calls on one table. Each function returns whether its rule held.
+// Rules 1, 2 and 8, for any run of calls on one table, and then for any run of calls and crashes on
+// a host that keeps a note. Each function returns whether its rule held.
 
-import ./conntable { Connection, Endpoint, Packet, Table }
+import ./conntable { Connection, Endpoint, Packet, Settings, Table, note_size }
+import ./note { Note }
 
 // Every call that can change a table.
 pub type Call =
@@ -14,7 +16,7 @@ pub type Call =
   | next_due
   | receive(Packet)
   | take_note
-  | report_stored([u8; conntable.note_size])
+  | report_stored([u8; note_size])
 
 // Makes a call, and returns the connection that it hands to the application, if it does.
 fn make(edit table: Table, call: Call) -> Connection? {
@@ -22,6 +24,12 @@ fn make(edit table: Table, call: Call) -> Connection? {
   claim if result is some(handed) {
     (old table).stage(handed.flow, handed.tag) is :unborn | :half_open | :queued
       and table.stage(handed.flow, handed.tag) is :handed_over
+  }
+
+  claim if call is not :report_stored(_) {
+    every kept: Note {
+      if (old table).is_covered_by(kept) { table.is_covered_by(kept) }
+    }
   }
 
   match call {
@@ -35,7 +43,7 @@ fn make(edit table: Table, call: Call) -> Connection? {
     :next_due => _ = table.next_due()
     :receive(packet) => _ = table.receive(packet)
     :take_note => _ = table.take_note() catch _ { return none }
-    :report_stored(note) => table.report_stored(note) catch _ {}
+    :report_stored(bytes) => table.report_stored(bytes) catch _ {}
   }
 
   none
@@ -78,4 +86,112 @@ pub fn keeps_old_packets_out(
 
   output = table.receive(packet)
   not is_for_earlier or (output.event is none and output.deliver_to is none)
+}
+
+// Taking a note, storing it and reporting it are separate steps, and a crash can fall between any.
+pub type Step = call(Call) | take_note | store_note | report_stored | restart(Settings)
+
+type Host { table: Table, taken: [u8; note_size], disk: [u8; note_size] }
+
+spec fn Host.can_restart(self) -> Bool {
+  Note.decode(@disk) is some(stored)
+    and Note.decode(@taken) is some(latest)
+    and @table.is_covered_by(stored)
+    and @table.is_covered_by(latest)
+    and stored.limit <= latest.limit
+}
+
+// Returns a host that has stored a note of this table's, and then taken some steps.
+fn host_after(take table: Table, steps: [Step]) -> Host? {
+  claim if result is some(host) { host.can_restart() }
+
+  first = table.take_note() catch _ { return none }
+  var host = Host { table, taken: first, disk: first }
+  host.take_steps(steps)
+  host
+}
+
+// Returns false if the note is refused.
+fn Host.restart(edit self, settings: Settings) -> Bool {
+  proved require @can_restart()
+
+  claim @can_restart() and @table.only_went_forward(old @table)
+  claim if result { not @table.is_ready() }
+
+  @table = Table.from_note(@disk, @table.host, settings) catch _ { return false }
+  @taken = @disk
+  true
+}
+
+// Takes a step, and returns the connection that it hands to the application, if it does.
+fn Host.take_step(edit self, step: Step) -> Connection? {
+  proved require @can_restart()
+
+  claim @can_restart() and @table.only_went_forward(old @table)
+  claim if result is some(handed) {
+    (old @table).stage(handed.flow, handed.tag) is :unborn | :half_open | :queued
+      and @table.stage(handed.flow, handed.tag) is :handed_over
+  }
+
+  match step {
+    :call(:report_stored(_)) => {}  // A host only reports what it has stored.
+    :call(call) => return make(edit @table, call)
+    :take_note => @taken = @table.take_note() catch _ { return none }
+    :store_note => @disk = @taken
+    :report_stored => @table.report_stored(@disk) catch _ {}
+    :restart(settings) => _ = @restart(settings)
+  }
+
+  none
+}
+
+fn Host.take_steps(edit self, steps: [Step]) {
+  proved require @can_restart()
+
+  claim @can_restart() and @table.only_went_forward(old @table)
+
+  for step in steps { _ = @take_step(step) }
+}
+
+// However often the host restarts, no two connections that it gets have the same ports and tag.
+pub fn hands_over_once_across_restarts(
+  take table: Table,
+  before: [Step],
+  first: Step,
+  between: [Step],
+  second: Step,
+) -> Bool {
+  claim result
+
+  var host = host_after(table, before) else return true
+  earlier = host.take_step(first) else return true
+  host.take_steps(between)
+  later = host.take_step(second) else return true
+  earlier.flow != later.flow or earlier.tag != later.tag
+}
+
+// After a restart, no packet that's sent to a tag from before it is delivered or causes an event.
+// Unless it's an open, it changes nothing at all.
+pub fn keeps_old_packets_out_across_restarts(
+  take table: Table,
+  before: [Step],
+  settings: Settings,
+  afterward: [Step],
+  packet: Packet,
+) -> ProofOnly<Bool> {
+  claim result
+
+  var host = host_after(table, before) else return proof_only(true)
+  spec is_old = host.table.stage(conntable.flow_of(packet), packet.to_tag) is not :unborn
+  if not host.restart(settings) { return proof_only(true) }
+
+  host.take_steps(afterward)
+  spec untouched = host.table
+  output = host.table.receive(packet)
+  proof_only(
+    not is_old
+      or (output.event is none
+        and output.deliver_to is none
+        and (packet.kind is :open or identical(host.table, untouched)))
+  )
 }

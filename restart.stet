@@ -60,6 +60,10 @@ pub fn Table.from_note(bytes: [u8], host: u32, settings: Settings) -> Table fail
     not result.is_ready() and result.host == host and result.now == 0s
   }
 
+  claim if succeeds {
+    Note.decode(bytes) is some(kept) and result.has_just_started_from(kept)
+  }
+
   stored = Note.decode(bytes) else fail RestartError.damaged
   if stored.limit > latest_start { fail RestartError.damaged }
   if stored.host != host { fail RestartError.other_host }
@@ -82,6 +86,15 @@ pub fn Table.take_note(edit self) -> [u8; note_size] fails NotReady {
 
   claim @is_ready() == (old self).is_ready()
 
+  // Rule 8: it's safe to restart from this note at once, and it still is from earlier ones.
+  claim if succeeds {
+    Note.decode(result) is some(taken) and @is_covered_by(taken) and taken.limit == @next_limit()
+  }
+
+  claim every kept: Note {
+    if (old self).is_covered_by(kept) { @is_covered_by(kept) }
+  }
+
   if @cover is :unlimited and not @is_ready() { fail NotReady {} }
 
   limit = @tags.issued + @settings.allowance
@@ -100,6 +113,10 @@ pub fn Table.report_stored(edit self, bytes: [u8]) fails ReportError {
     @is_ready()
       and @handshakes_left() is some(left)
       and left >= ((old self).handshakes_left() else 0)
+  }
+
+  claim if succeeds {
+    Note.decode(bytes) is some(kept) and @cover == :up_to(kept.limit)
   }
 
   stored = Note.decode(bytes) else fail ReportError.damaged

@@ -137,3 +137,19 @@ spec fn Table.has_just_gone_quiet(self, flow: Flow) -> Bool { @quiet.get(flow)?.
 
 // The limit that a note would have, if it were taken now.
 spec fn Table.next_limit(self) -> Int { @tags.issued + @settings.allowance }
+
+// Whether this is a table's own note or the one that it was made from, and a restart from it would
+// count on past every tag that the table can issue before its next report.
+internal spec fn Table.is_covered_by(self, kept: Note) -> Bool {
+  kept.secret == @tags.secret and kept.limit <= @next_limit() and match @cover {
+    :unlimited => false
+    :unreported => @tags.issued <= max(kept.limit, earliest_start)
+    :up_to(limit) => limit <= kept.limit
+  }
+}
+
+spec fn Table.has_just_started_from(self, kept: Note) -> Bool {
+  @cover is :unreported
+    and @tags.secret == kept.secret
+    and @tags.issued == max(kept.limit, earliest_start)
+}
