@@ -101,7 +101,8 @@ pub unique type Table {
   // Rule 8: it never counts past the note that it's held to, and only a report moves that on.
   claim if @cover is :up_to(limit) { @tags.issued <= limit <= @next_limit() }
   claim if @notes_given is some(given) {
-    given.latest <= @next_limit() and (if @cover is :unreported { given.first == @next_limit() })
+    given.first <= given.latest <= @next_limit()
+      and (if @cover is :unreported { given.first == @next_limit() })
   }
   claim if @cover is :unlimited { @notes_given is none }
   claim every pub method except [take_note, report_stored] { @cover == old @cover }
@@ -123,6 +124,8 @@ pub unique type Table {
 // Takes all the memory that the table will ever use. The secret should be random, since whoever
 // knows it can forge packets.
 pub fn Table.new(host: u32, secret: [u8; 16], settings: Settings) -> Table {
+  claim result.cover is :unlimited and result.now == 0s
+
   empty_table(host, TagSource(secret), :unlimited, settings)
 }
 
@@ -148,6 +151,8 @@ fn empty_table(host: u32, source: TagSource, cover: Cover, settings: Settings) -
 // closed. It begins no connection until one quiet period has passed. One that's made from a note
 // does know, and only waits until the next table would know of its tags too.
 pub fn Table.is_ready(self) -> Bool {
+  claim if @cover is :unlimited { result == (@now >= @settings.quiet_period()) }
+
   match @cover {
     :unlimited => @now >= @settings.quiet_period()
     :unreported => false

@@ -88,6 +88,16 @@ pub fn keeps_old_packets_out(
   not is_for_earlier or (output.event is none and output.deliver_to is none)
 }
 
+// A note that's just been taken can be reported, and the table is then ready with a whole
+// allowance.
+pub fn is_ready_once_reported(edit table: Table) -> Bool {
+  claim result
+
+  taken = table.take_note() catch _ { return true }
+  table.report_stored(taken) catch _ { return false }
+  table.is_ready() and table.handshakes_left() == table.settings.allowance
+}
+
 // Taking a note, storing it and reporting it are separate steps, and a crash can fall between any.
 pub type Step = call(Call) | take_note | store_note | report_stored | restart(Settings)
 

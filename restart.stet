@@ -57,11 +57,11 @@ pub fn Table.from_note(bytes: [u8], host: u32, settings: Settings) -> Table fail
   claim succeeds
     == (Note.decode(bytes) is some(read) and read.limit <= latest_start and read.host == host)
   claim if succeeds {
-    not result.is_ready() and result.host == host and result.now == 0s
-  }
-
-  claim if succeeds {
-    Note.decode(bytes) is some(kept) and result.has_just_started_from(kept)
+    Note.decode(bytes) is some(kept)
+      and result.has_just_started_from(kept)
+      and not result.is_ready()
+      and result.host == host
+      and result.now == 0s
   }
 
   stored = Note.decode(bytes) else fail RestartError.damaged
@@ -108,6 +108,7 @@ pub fn Table.take_note(edit self) -> [u8; note_size] fails NotReady {
 
 // Says that a note from `take_note` would now survive a power cut, so its allowance can be used.
 pub fn Table.report_stored(edit self, bytes: [u8]) fails ReportError {
+  claim if old @notes_given is none { fails }
   claim if fails { identical(self, old self) }
   claim if succeeds {
     @is_ready()
