@@ -42,6 +42,74 @@ fn main() {
 To see it on a lossy wire, build the demo: `stet build demo/main.stet -o tmp/demo && tmp/demo`.
 That wire is the module `net/conntable/wire`, which your own tests can use too.
 
+## Restarting without the wait
+A new table is no use for one quiet period, which is 14 seconds with a 2-second packet lifetime. A
+host that keeps a restart note on its disk only waits on its first run.
+
+```stet
+import io
+import net/conntable { Endpoint, Settings, Table }
+
+const host: u32 = 1
+const settings = Settings { max_packet_lifetime: 2s }
+
+fn start() -> Table {
+  stored = io.read("restart.note") catch e {
+    if e.reason is not :missing { fail e }
+    return start_slowly()
+  }
+
+  Table.from_note(stored, host, settings) catch e {
+    Log.line("{e}")  // It's damaged, or another host's.
+    start_slowly()
+  }
+}
+
+fn start_slowly() -> Table {
+  var secret = [u8(0); 16]
+  secret.copy_from(Random.bytes(16))
+  var table = Table(host, secret, settings)
+  _ = Timer.sleep(settings.quiet_period())
+  table.tick(settings.quiet_period())
+  table
+}
+
+// Only report a note once it would survive a power cut, as it does when this save returns.
+fn renew_note(edit table: Table) {
+  note = table.take_note()
+  io.save_private("restart.note", note)
+  table.report_stored(note)
+}
+
+fn main() {
+  var table = start()
+  renew_note(edit table)
+  (_, open) = table.connect(5000, Endpoint { host: 2, port: 80 })
+  Console.print("opening with tag {open.from_tag}")
+
+  // Do this on each turn of the event loop.
+  if table.wants_note() { renew_note(edit table) }
+}
+```
+
+A restarted table has no connections, listeners or resting ports, and its clock starts at zero. It
+isn't ready until a note of its own is reported, however long that takes. The peer needs no note,
+and its own resting ports still rest.
+
+**The limits**
+- A note is 44 bytes, and is as private as the secret, which it holds. The secret lasts until the
+  host next makes an ordinary table.
+- Only the host's last reported note, or one taken after it, may be used, and by one table at a
+  time. The package can't detect an old copy, so never restore one from a backup or a snapshot.
+- A note covers `allowance` new handshakes from when it's taken. That's from 1 to 1,000,000,000,
+  which is the default. Each successful `connect` and each new half-open record uses one, but not a
+  repeated open, or a `connect` that takes over a half-open record.
+- An ordinary table is held to its first note from when that's taken. Any other note counts once
+  it's reported.
+- With none left, a `connect` that needs one fails with `needs_note`, and an open that needs one is
+  ignored. Everything that has begun carries on. A flood uses the allowance too, so a small one
+  means frequent writes to the disk.
+
 ## Calls
 
 | Call | What it does |
@@ -55,6 +123,10 @@ That wire is the module `net/conntable/wire`, which your own tests can use too.
 | `data_header(c)`, `receipt_header(c)` | Return the packet to put in front of your data, or of your acknowledgment of data. |
 | `close(c)`, `abort(c)` | Close our direction, or end the connection at once. Both return the packet to send. |
 | `state(c)`, `counts()`, `is_ready()` | Say how things stand. |
+| `take_note()` | Returns a restart note to store. An ordinary table fails with `NotReady` until it's ready. |
+| `report_stored(note)` | Says that a note is stored. Twice is harmless. It's refused as `damaged`, `other_table` or `outdated`, and then changes nothing. |
+| `Table.from_note(note, host, settings)` | Restarts, or fails as `damaged` or `other_host`. |
+| `handshakes_left()`, `wants_note()` | Say how much of the allowance is left, and whether that's half or less. An ordinary table that has given no note returns none and false. |
 | `packet.encode()`, `Packet.decode(bytes)` | Convert to and from 29 bytes. |
 
 The events are `connected` (for `connect` only), `peer_closed`, and `ended` as `closed`, `refused`,
@@ -79,17 +151,22 @@ plus twice `max_packet_lifetime`. By then the old packets are gone, and so are t
 could still send more. Ports rest for the same time after a close, so that a lost last packet can be
 sent again.
 
+A tag comes from the secret and a count of handshakes. A note has the secret, and a count that its
+table won't pass until a later note is stored. A restarted table counts on from there, so it repeats
+no tag and has nothing to wait for.
+
 Established, half-open and quiet connections each have their own room, which is all taken when the
 table is made. A half-open or quiet one costs 37 bytes. The default of 100,000 of each, with 10,000
-established, takes 8.8 MB. When half-open room runs out, the oldest is dropped.
+established, takes 8.9 MB. When half-open room runs out, the oldest is dropped.
 
 With every store full, one core of a Xeon takes 100 to 150 ns for an open in a flood, and 30 to
 80 ns for data. To time yours: `stet build test/full_size.stet -o tmp/full_size && tmp/full_size`.
 
 ## What's proved
 These hold for one table, from its making to its next reboot, whatever calls and packets it's given.
-They reach down through its hash index, queues and timers. They don't say that no call panics. The
-claims are in conntable.stet and proved.stet, and rules.stet defines their terms.
+Those under "Restarts" go on through crashes. They reach down through its hash index, queues and
+timers. They don't say that no call panics. The claims are in conntable.stet, restart.stet and
+proved.stet, and rules.stet defines their terms.
 
 **Old packets**
 - Each connection has a tag that no earlier one on its ports had. A `connect` that finds a half-open
@@ -105,13 +182,28 @@ claims are in conntable.stet and proved.stet, and rules.stet defines their terms
 - The packets from `data_header`, `receipt_header`, `close` and `abort` have their connection's
   ports and both its tags. An ended connection's handle can't send on, close or abort a later one.
 - A reset with a half-open record's tag ends it for good.
-- A new table holds no connection, even a half-open one, until a quiet period has passed.
+- A table holds no connection, even a half-open one, until it's ready. An ordinary one isn't until a
+  quiet period has passed, and a restarted one isn't until a report succeeds.
 - A quiet record lasts at least its whole period, and no connection begins on its ports meanwhile.
   A `closed` event and an `abort` that returns a reset each start one. That timeouts do, and
   closes that have no event, is only tested.
 
 That's as far as one table can go. That the period is long enough to keep old packets out across a
 reboot depends on both hosts and the wire, and is only tested.
+
+**Restarts**
+- Take a host that has a note on its disk, replaces that only with its latest, and reports and
+  restarts from no other. Wherever its crashes fall, no two connections that it's handed from then
+  on have the same ports and tag. A packet sent to a tag that it had before a restart is never
+  delivered and causes no event. Unless it's an open, it changes nothing at all. What the peer makes
+  of old packets is only tested. So is restarting from an earlier note that's still allowed, or
+  after an ordinary table has run.
+- A table never begins more handshakes than its note covers. Only a new half-open record, or a
+  `connect` that finds none, uses one, and only a report adds any. With none left, an open that has
+  no half-open record changes nothing.
+- A note reads back as it was written. One that's just been taken can be reported, and the table is
+  then ready with a whole allowance. A report that's refused changes nothing. That damage is
+  noticed, that other tables' notes are refused, and when a note is wanted, are only tested.
 
 **At most once**
 - A handshake enters the acceptance queue at most once, and only by a confirm with its tag.
@@ -130,9 +222,9 @@ reboot depends on both hosts and the wire, and is only tested.
 
 **The rest**
 - It doesn't keep these rules by refusing everything. `connect` succeeds on free ports once the
-  table is ready, and a good confirm to a listening port is queued, if the table finds that it has
-  room. Counting that room is only tested. Good data reaches an established connection that has been
-  handed over, until its peer closes.
+  table is ready, unless it needs allowance and has none, and a good confirm to a listening port is
+  queued, if the table finds that it has room. Counting that room is only tested. Good data reaches
+  an established connection that has been handed over, until its peer closes.
 - `data_header` and `close` succeed just while our direction is open, and `receipt_header` from the
   end of the handshake to the end of the connection. `close` leaves the peer's direction as it was.
 - While our direction is open, no packet closes it or ends the connection, short of a reset. A
@@ -148,12 +240,13 @@ reboot depends on both hosts and the wire, and is only tested.
 
 ## What's only tested
 - That old packets stay out across reboots, that one `connect` leads to at most one connection at
-  the peer, that a confirm is ignored once its reset has arrived, that crossed opens make one
-  connection, that a clean close takes both ends, and that nothing waits forever. tests/chaos.tests
-  has a referee watch two hosts, on one pair of ports or three, through loss, repeats, stragglers,
-  floods and reboots that reuse their tags.
+  the peer, that a confirm or an offer is ignored once its reset has arrived, that crossed opens
+  make one connection, that a clean close takes both ends, and that nothing waits forever.
+  tests/chaos.tests has a referee watch two hosts, on one pair of ports or three, through loss,
+  repeats, stragglers, floods, reboots that reuse their tags, and restarts from notes.
 - The rest of the protocol, its timers, its limits and the order of its queues, against a plain
   version (tests/plain.tests) and simple models.
 - That tags depend on every bit of the secret and of the flow (tests/forging.tests), and the hash
   tables' seeds on the secret. That this makes them hard to guess rests on SipHash.
-- The full size, under a flood of ten million opens (test/full_size.stet).
+- The full size, under a flood of ten million opens, both for an ordinary table and for a restarted
+  one whose note the flood uses up (test/full_size.stet).
