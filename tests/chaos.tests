@@ -6,7 +6,6 @@
 // A half-open record is an end too. A confirm or a `connect` gives that same end a full record. But
 // to the application a connection begins with its `connect`, and any that's over is an earlier one.
 
-import arrays
 import conntable { Connection, Counts, Endpoint, Event, Holding, Output, Packet, Settings, Table }
 import random
 import ../wire { Conditions, Wire }
@@ -364,7 +363,7 @@ fn World.use(edit self, at: Int, connection: Connection, habits: Habits) {
   }
 }
 
-fn World.run(edit self, time: Duration, habits: [Habits; 2]) {
+fn World.run(edit self, time: Duration, habits: [Habits]) {
   for _ in 0..time / step {
     @now += step
     for side in 0..2 {
@@ -452,7 +451,7 @@ fn play(seed: Int, pairs: Int, keeps_notes: [Bool; 2] = [false, false]) {
 
   // Rule 7: once the wire is mended and the applications close, nothing is left behind.
   world.wire.conditions = Conditions { delay: step, max_delay: step }
-  tidy = arrays.map(keeps_notes, has_notes => {
+  tidy = keeps_notes.map(has_notes => {
     note = if has_notes { 1.0 } else { 0.0 }
     Habits { connect: 0.0, accept: 1.0, close: 1.0, abort: 0.0, reboot: 0.0, flood: 0.0, note }
   })
@@ -466,6 +465,6 @@ fn play(seed: Int, pairs: Int, keeps_notes: [Bool; 2] = [false, false]) {
   // Rule 5: both then open at once on one pair, and get one connection, which closes cleanly.
   world.seats.truncate(2)
   (ends, clean_closes) = (world.ends.size, world.clean_closes)
-  world.run(200ms, arrays.map(tidy, habits => Habits { ..habits, connect: 1.0 }))
+  world.run(200ms, tidy.map(habits => Habits { ..habits, connect: 1.0 }))
   expect world.ends.size == ends + 2 and world.clean_closes == clean_closes + 2
 }
