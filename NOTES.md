@@ -1,7 +1,12 @@
 # Notes
 
 ## Open questions
-None.
+- Is it all right that a connect with a long limit only confirms for one `timeout` after it takes an
+  offer? The ticket has it keep trying until its limit. But the quiet period only outlasts that much
+  confirming, so a later confirm could reach a peer that has rebooted and reused its tag, against
+  rules 1 and 2. So it then skips its retries for one packet lifetime, and probes until its limit.
+  It's connected if the peer has the connection, and reset if the peer hasn't. Confirming for longer
+  would take a longer quiet period at the peer, which the ticket rules out.
 
 ## Rules that must always hold
 1. A packet from an earlier connection is never accepted into a later one, even across a reboot, as
@@ -16,6 +21,8 @@ None.
 8. Wherever a crash falls, even between storing a restart note and reporting it, no packet from
    before it is accepted into a connection begun after it.
 9. All of these hold however quickly and often either end restarts, and when a flood uses up a note.
+10. A connect is never still trying after its limit.
+11. One connect's limit changes no other connection's timing.
 
 ## Other rules
 - The protocol is our own, and doesn't talk to TCP. Nothing but the note survives a reboot.
@@ -40,8 +47,13 @@ None.
   If the peer's handshake finished first, `connect` fails with `in_use`.
 - A `connect` only pairs with a peer that answers its open. If a confirm gets there first, it opens
   again at once.
-- A reset doesn't end a `connect` that has no peer yet, but that never pairs with its sender.
-  If a peer restarts and resets it again, it takes no offer for one packet lifetime, and retries.
+- A reset doesn't end a `connect` that has no peer yet, but that never pairs with its sender,
+  which it knows by its tag. If another attempt of the peer's resets it too, it takes no offer for
+  one packet lifetime, and retries.
+- A limit is given by a call of its own, with an error type of its own, so that `connect` and
+  `ConnectError` stay as programs know them. It needn't be a whole number of milliseconds.
+- Once a tick has reached a connect's limit, packets for its ports are ignored until `next_due` ends
+  it. So it's timed out even if its ack is received before that call.
 - A host that restarts and connects on the same ports can meet the half-open record of its last
   attempt. If that attempt's confirm or reset reaches the record first, the `connect` can end as
   `reset`.
