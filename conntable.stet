@@ -63,6 +63,13 @@ ConnectError is Shown {
   }
 }
 
+// This isn't a case of ConnectError, since callers of `connect` may match all of those.
+pub type BadLimit {}
+
+BadLimit is Shown {
+  fn text(self) -> Text { "a connect's limit has to be from 1 millisecond to 1 hour" }
+}
+
 pub type UseError = connecting | already_closed | ended
 
 UseError is Shown {
@@ -106,7 +113,9 @@ pub unique type Table {
   }
   claim if @cover is :unlimited { @notes_given is none }
   claim every pub method except [take_note, report_stored] { @cover == old @cover }
-  claim every pub method except [connect, receive] { @tags.issued == old @tags.issued }
+  claim every pub method except [connect, connect_within, receive] {
+    @tags.issued == old @tags.issued
+  }
   claim every pub method {
     @tags.secret == old @tags.secret and @tags.issued >= old @tags.issued
   }
@@ -117,7 +126,7 @@ pub unique type Table {
   claim every pub method { @only_went_forward(old self) }
   claim every pub method { @keeps_peers(old self) and @keeps_slots(old self) }
   claim every pub method except [receive] { @queued_nothing(old self) }
-  claim every pub method except [connect, accept] { @handed_over_nothing(old self) }
+  claim every pub method except [connect, connect_within, accept] { @handed_over_nothing(old self) }
   // A quiet period is never cut short.
   claim every pub method { @keeps_quiet(old self) }
 
@@ -185,6 +194,26 @@ pub fn Table.is_listening(self, port: u16) -> Bool {
 // `ended` event will say how it went.
 pub fn Table.connect(edit self, local_port: u16, peer: Endpoint) -> (Connection, Packet)
     fails ConnectError {
+  @begin_connect(local_port, peer, limit: none)
+}
+
+// The same, but the handshake times out once `limit` has passed, and not after the table's timeout.
+pub fn Table.connect_within(
+  edit self,
+  local_port: u16,
+  peer: Endpoint,
+  limit: Duration,
+) -> (Connection, Packet) fails BadLimit | ConnectError {
+  if limit < 1ms or limit > 1h { fail BadLimit {} }
+  @begin_connect(local_port, peer, limit)
+}
+
+fn Table.begin_connect(
+  edit self,
+  local_port: u16,
+  peer: Endpoint,
+  limit: Duration?,
+) -> (Connection, Packet) fails ConnectError {
   spec wanted = Flow { peer_host: peer.host, peer_port: peer.port, local_port }
 
   claim never allocates
@@ -225,7 +254,7 @@ pub fn Table.connect(edit self, local_port: u16, peer: Endpoint) -> (Connection,
 
   // If the peer has opened too, it may have taken up our offer, so that has to remain our tag.
   tag = @take_half_open(flow) else @tags.issue(flow)
-  slot = @add_link(flow, Link.opening(tag, @now, @settings))
+  slot = @add_link(flow, Link.opening(tag, @now, @settings, limit))
   (@connection_at(slot), @packet_from(slot, :open))
 }
 

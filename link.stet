@@ -36,8 +36,8 @@ pub type Link {
   pub readonly state: State,
   pub readonly tag: Tag,
   pub readonly peer_tag: Tag,
-  // The latest peer that reset us while we were opening. Its ports then rest for longer than we go
-  // on opening, so there's only another if its host restarts.
+  // The latest peer that reset us while we were opening. Its ports then rest for a quiet period, so
+  // there's only another if its host restarts, or if our limit is longer than that.
   departed_tag: Tag? = none,
   // By then, the packets of all the peers that departed before that one are gone.
   takes_offers_from: Duration = 0s,
@@ -53,9 +53,10 @@ pub type Link {
       and (if @is_queued { old @is_queued })
   }
 
-pub fn Link.opening(tag: Tag, now: Duration, settings: Settings) -> Link {
+// A limit stands in for the timeout, in the handshake alone.
+pub fn Link.opening(tag: Tag, now: Duration, settings: Settings, limit: Duration? = none) -> Link {
   var link = Link { state: :opening, tag, peer_tag: no_tag }
-  link.begin_wait(now, settings)
+  link.begin_wait(limit else settings.timeout, now, settings)
   link
 }
 
@@ -89,7 +90,7 @@ pub fn Link.close(edit self, now: Duration, settings: Settings) {
   require @can_send()
 
   @state = if @state is :established { :closing } else { :finishing }
-  @begin_wait(now, settings)
+  @begin_wait(settings.timeout, now, settings)
 }
 
 // Whether a packet was sent to this connection, and not to another between the same endpoints.
@@ -154,14 +155,14 @@ pub fn Link.ring(edit self, now: Duration, settings: Settings) -> Alarm {
     if now >= wait.give_up_at { return :give_up }
     @retry_after(min(2 * wait.retry_delay, 8 * settings.first_retry), now)
   } else {
-    @begin_wait(now, settings)
+    @begin_wait(settings.timeout, now, settings)
   }
 
   :send(@state.asks)
 }
 
-fn Link.begin_wait(edit self, now: Duration, settings: Settings) {
-  @wait = Wait { give_up_at: now + settings.timeout, retry_delay: settings.first_retry }
+fn Link.begin_wait(edit self, patience: Duration, now: Duration, settings: Settings) {
+  @wait = Wait { give_up_at: now + patience, retry_delay: settings.first_retry }
   @retry_after(settings.first_retry, now)
 }
 

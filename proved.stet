@@ -9,6 +9,7 @@ pub type Call =
   | listen(u16)
   | stop_listening(u16)
   | connect(u16, Endpoint)
+  | connect_within(u16, Endpoint, Duration)
   | accept
   | close(Connection)
   | abort(Connection)
@@ -36,6 +37,8 @@ fn make(edit table: Table, call: Call) -> Connection? {
     :listen(port) => table.listen(port)
     :stop_listening(port) => table.stop_listening(port)
     :connect(port, peer) => return (table.connect(port, peer) catch _ { return none }).0
+    :connect_within(port, peer, limit) =>
+      return (table.connect_within(port, peer, limit) catch _ { return none }).0
     :accept => return table.accept()
     :close(connection) => _ = table.close(connection) catch _ { return none }
     :abort(connection) => _ = table.abort(connection)

@@ -12,7 +12,8 @@ pub data Settings {
   // The longest time from a table returning a packet to another being given its last copy.
   max_packet_lifetime: Duration,
 
-  // How long a handshake, a close or a probe may go unanswered.
+  // How long a handshake, a close or a probe may go unanswered. `connect_within` sets its own for
+  // one handshake.
   timeout: Duration = 10s,
 
   // The wait before the first retry. It doubles with each one, up to eight times this.

@@ -1,0 +1,200 @@
+// Connects that have a time limit of their own.
+
+import conntable { BadLimit, Counts, Event, Kind, Output, Packet, Settings, Table }
+import ./helpers {
+  accepted, answer, boot, establish, new_server, new_table, restart, run_alone, server_end,
+  store_note,
+}
+
+const usual = Settings { max_packet_lifetime: 2s }
+const four = Settings { ..usual, allowance: 4 }
+
+// Two tables on an instant wire, and what the client has sent and been told, by the millisecond.
+type Run {
+  client: Table,
+  server: Table,
+  is_cut: Bool = false,
+  confirms_to_lose: Int = 0,
+  now_ms: Int = 0,
+  sent: List<(Int, Kind)> = [],
+  events: List<(Int, Event)> = [],
+}
+
+fn Run.new() -> Run {
+  Run { client: new_table(1, usual), server: new_server(usual) }
+}
+
+fn Run.connect(edit self, limit: Duration?, port: u16 = 5000) -> conntable.Connection {
+  (connection, open) = if limit is some(time) {
+    @client.connect_within(port, server_end, time)
+  } else {
+    @client.connect(port, server_end)
+  }
+
+  @from_client(Output { send: open })
+  connection
+}
+
+fn Run.from_client(edit self, output: Output) {
+  if output.event is some(event) { @events.push((@now_ms, event)) }
+  packet = output.send else return
+  @sent.push((@now_ms, packet.kind))
+  if packet.kind is :confirm and @confirms_to_lose > 0 {
+    @confirms_to_lose -= 1
+  } else if not @is_cut {
+    @from_server(@server.receive(packet))
+  }
+}
+
+fn Run.from_server(edit self, output: Output) {
+  if output.send is some(packet) and not @is_cut { @from_client(@client.receive(packet)) }
+}
+
+// Ticks both tables every millisecond.
+fn Run.until(edit self, end: Duration) {
+  while @now_ms < end.ms() {
+    @now_ms += 1
+    @client.tick(@client.now + 1ms)
+    @server.tick(@server.now + 1ms)
+    while @client.next_due() is some(output) { @from_client(output) }
+    while @server.next_due() is some(output) { @from_server(output) }
+  }
+}
+
+fn Run.accept_all(edit self) -> Int {
+  var count = 0
+  while @server.accept() is not none { count += 1 }
+  count
+}
+
+test "an unanswered connect ends at its limit, and its ports are free at once" {
+  var run = Run { ..Run(), is_cut: true }
+  ours = run.connect(1s)
+  run.until(999ms)
+  expect run.client.state(ours) == :opening
+  run.until(1s)
+  expect run.events == [(1000, :ended(ours, :timed_out))]
+  expect run.sent == [(0, :open), (200, :open), (600, :open)]
+  expect run.client.state(run.connect(none)) == :opening
+}
+
+test "a long limit outlasts a new server's wait, and a lost confirm too" {
+  (confirms_to_lose, connected_at) = each((0, 14_200), (1, 14_400))
+  var run = Run { ..Run(), server: boot(2, usual), confirms_to_lose }
+  run.server.listen(80)
+  ours = run.connect(30s)
+  run.until(31s)
+  expect run.events == [(connected_at, :connected(ours))] and run.accept_all() == 1
+}
+
+test "a connect with no limit doesn't outlast a new server's wait" {
+  var run = Run { ..Run(), server: boot(2, usual) }
+  run.server.listen(80)
+  ours = run.connect(none)
+  run.until(31s)
+  expect run.events == [(10_000, :ended(ours, :timed_out))] and run.accept_all() == 0
+}
+
+test "a restarted client waits out the server's resting ports, for one handshake" {
+  var client = new_table(1, four), server = new_server(usual), disk = store_note(edit client)
+  (earlier, theirs) = establish(edit client, edit server)
+  _ = client.receive(answer(edit server, client.close(earlier)))
+  expect server.receive(answer(edit client, server.close(theirs))).event == :ended(theirs, :closed)
+
+  var run = Run { client: restart(edit disk, 1, four), server }
+  ours = run.connect(30s)
+  run.until(31s)
+  expect run.events == [(14_200, :connected(ours))] and run.accept_all() == 1
+  expect run.client.handshakes_left() == 3
+}
+
+test "connects that are made together each keep their own time" {
+  set_time_limit(120s)
+
+  var run = Run { ..Run(), is_cut: true }
+  (short, plain, long) = (run.connect(50ms, 1), run.connect(none, 2), run.connect(1h, 3))
+  run.until(200ms)
+  expect run.sent == [(0, :open), (0, :open), (0, :open), (200, :open), (200, :open)]
+  run.until(1h)
+  expect run.events == [
+    (50, :ended(short, :timed_out)),
+    (10_000, :ended(plain, :timed_out)),
+    (3_600_000, :ended(long, :timed_out)),
+  ]
+}
+
+test "a connect that has taken an offer ends at its limit with a reset, and its ports rest" {
+  var run = Run { ..Run(), confirms_to_lose: 99 }
+  ours = run.connect(1s)
+  run.until(14s)
+  expect run.events == [(1000, :ended(ours, :timed_out))]
+  expect run.sent == [(0, :open), (0, :confirm), (200, :confirm), (600, :confirm), (1000, :reset)]
+  expect run.client.connect(5000, server_end) fails :quiet
+}
+
+test "once it's connected, a close goes by the table's timeout" {
+  var run = Run()
+  ours = run.connect(each(1s, 1h))
+  run.until(5s)
+  expect run.client.state(ours) == :established
+  run.is_cut = true
+  run.from_client(Output { send: run.client.close(ours) })
+  run.until(16s)
+  expect run.events == [(0, :connected(ours)), (15_000, :ended(ours, :timed_out))]
+}
+
+test "once it's connected, a probe goes by the table's timeout" {
+  var run = Run()
+  ours = run.connect(each(1s, 1h))
+  run.is_cut = true
+  run.until(41s)
+  expect run.events == [(0, :connected(ours)), (40_000, :ended(ours, :timed_out))]
+}
+
+test "a refusal ends a connect at once, whatever its limit" {
+  var run = Run()
+  run.server.stop_listening(80)
+  ours = run.connect(1h)
+  expect run.events == [(0, :ended(ours, :refused))]
+}
+
+test "a limit that's out of range is refused first, and changes nothing" {
+  var unready = boot(1, four), ready = new_table(1, four)
+  _ = store_note(edit ready)
+  _ = ready.connect(1, server_end)
+  limit = each(0s, -1s, 1h + 1ms, 999us, 1h + 1us, Duration.from_ms(Int.max_value()))
+  expect unready.connect_within(1, server_end, limit) fails BadLimit {}
+  for port in u16(1)..=2 {
+    expect ready.connect_within(port, server_end, limit) fails BadLimit {}
+  }
+
+  empty = Counts { connections: 0, awaiting_accept: 0, half_open: 0, quiet: 0 }
+  expect unready.counts() == empty and unready.handshakes_left() is none
+  expect ready.counts() == Counts { ..empty, connections: 1 } and ready.handshakes_left() == 3
+}
+
+test "a limit that's in range is kept exactly, and meets the usual errors" {
+  var unready = boot(1, usual), client = new_table(1, usual)
+  limit = each(1ms, 1500us, 200ms, 1h)
+  expect unready.connect_within(1, server_end, limit) fails conntable.ConnectError.starting
+  (ours, _) = client.connect_within(1, server_end, limit)
+  expect client.connect_within(1, server_end, limit) fails conntable.ConnectError.in_use
+  outputs = run_alone(edit client, 2h)
+  expect outputs.last() == (limit, Output { event: :ended(ours, :timed_out) })
+  expect outputs.count(timed => timed.0 >= limit) == 1
+}
+
+// This only builds while `connect` has just these ways to fail.
+test "a caller of connect can still match all of its errors" {
+  var table = boot(1, usual)
+  _ = table.connect(1, server_end) catch e {
+    expect match e {
+      :starting => true
+      :in_use | :quiet | :full | :needs_note => false
+    }
+
+    return
+  }
+
+  panic("a new table doesn't connect")
+}
