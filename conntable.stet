@@ -650,8 +650,10 @@ fn Table.has_room(self) -> Bool {
 fn Table.answer_stranger(self, slot: Slot, incoming: Packet) -> Packet? {
   if incoming.kind is not :open { return reset_for(incoming) }
 
-  // Both ends have opened at once. If we've taken up the peer's offer, it still needs ours.
   held = @links.at(slot)
+  if held.has_lapsed(@now) { return none }
+
+  // Both ends have opened at once. If we've taken up the peer's offer, it still needs ours.
   if not held.has_peer() or (held.state is :confirming and incoming.from_tag == held.peer_tag) {
     return offer(incoming, held.tag)
   }

@@ -41,6 +41,10 @@ pub type Link {
   departed_tag: Tag? = none,
   // By then, the packets of all the peers that departed before that one are gone.
   takes_offers_from: Duration = 0s,
+  // Whether it's in a handshake that has a limit of its own.
+  has_limit: Bool = false,
+  // One timeout after it took up an offer.
+  offer_lapses_at: Duration = 0s,
   pub readonly is_queued: Bool = false,
   is_close_unreported: Bool = false,
   pub readonly due: Duration = 0s,
@@ -55,7 +59,7 @@ pub type Link {
 
 // A limit stands in for the timeout, in the handshake alone.
 pub fn Link.opening(tag: Tag, now: Duration, settings: Settings, limit: Duration? = none) -> Link {
-  var link = Link { state: :opening, tag, peer_tag: no_tag }
+  var link = Link { state: :opening, tag, peer_tag: no_tag, has_limit: limit is not none }
   link.begin_wait(limit else settings.timeout, now, settings)
   link
 }
@@ -68,6 +72,12 @@ pub fn Link.queued(tag: Tag, peer_tag: Tag, now: Duration, settings: Settings) -
 pub fn Link.has_peer(self) -> Bool { @state is not :opening }
 
 pub fn Link.can_send(self) -> Bool { @state is :established | :peer_closed }
+
+// A quiet period only outlasts one timeout of confirming. After that the peer may have rebooted and
+// reused its tag, so a link that a long limit keeps going mustn't confirm or offer any more.
+pub fn Link.has_lapsed(self, now: Duration) -> Bool {
+  @has_limit and @state is :confirming and now >= @offer_lapses_at
+}
 
 // Whether a packet that the link owns should go on to the transport. Nothing does before the
 // application has the connection, and no data does after the peer has closed.
@@ -138,8 +148,7 @@ pub fn Link.hear(edit self, packet: Packet, now: Duration, settings: Settings) -
     @wait = none
     @due = now + settings.keepalive
   } else if @has_peer() and not had_peer {
-    // A confirm starts its retries afresh, but keeps the open's deadline. The quiet period relies
-    // on a whole handshake ending within one timeout.
+    // A confirm starts its retries afresh, but keeps the open's deadline.
     @retry_after(settings.first_retry, now)
   }
 
@@ -158,7 +167,11 @@ pub fn Link.ring(edit self, now: Duration, settings: Settings) -> Alarm {
     @begin_wait(settings.timeout, now, settings)
   }
 
-  :send(@state.asks)
+  if not @has_lapsed(now) { return :send(@state.asks) }
+
+  // A probe finds out whether a confirm got through, and can't make a connection. One that overtook
+  // a confirm would be reset though that succeeds, so it waits until they're all gone.
+  if now < @offer_lapses_at + settings.max_packet_lifetime { :nothing } else { :send(:probe) }
 }
 
 fn Link.begin_wait(edit self, patience: Duration, now: Duration, settings: Settings) {
@@ -185,6 +198,7 @@ fn Link.hear_peer(edit self, kind: Kind) -> Reaction {
   // close that has overtaken the ack does no more than that, since it will be sent again.
   if @state is :confirming {
     @state = :established
+    @has_limit = false
     return Reaction { reply, change: :connected }
   }
 
@@ -239,5 +253,6 @@ fn Link.hear_first_answer(
 
   @peer_tag = packet.from_tag
   @state = :confirming
+  @offer_lapses_at = now + settings.timeout
   Reaction { reply: :confirm }
 }

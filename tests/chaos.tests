@@ -41,6 +41,7 @@ type End {
   last_crash: Int,  // Packets before this serial were sent before a crash that came before it.
   is_live: Bool = true,
   has_closed: Bool = false,
+  limit_at: Duration? = none,      // When its own limit is reached, until it's connected.
   resets_heard: List<EndId> = [],  // The ends whose last word has reached this one.
 }
 
@@ -79,6 +80,7 @@ type World {
   now: Duration = 0s,
   packets_sent: Int = 0,
   clean_closes: Int = 0,
+  limits: List<Duration> = [],  // What most connects choose their limit from, if there are any.
 }
 
 // How often each host does each thing, as a chance per step.
@@ -269,10 +271,14 @@ fn World.judge_event(edit self, side: Int, event: Event) {
 
   seat = @seats[@seat_of(side, connection)]
   expect connection == seat.connection
-  end = @ends[seat.end else panic("only a connection can have an event")]
-  partner = end.partner.map(id => @ends[id])
+  id = seat.end else panic("only a connection can have an event")
+  end = @ends[id]
+  partner = end.partner.map(other => @ends[other])
+
+  // Rule 10: a connect times out at its limit, and no sooner. Anything else comes before then.
+  if end.limit_at is some(limit) { expect (event is :ended(_, :timed_out)) == (@now >= limit) }
   match event {
-    :connected(_) => {}
+    :connected(_) => @ends[id].limit_at = none
     :peer_closed(_) => expect partner?.has_closed == true
     :ended(_, ending) => {
       // Rule 6: a clean close takes both. And a reset means that the peer really has gone.
@@ -340,17 +346,27 @@ fn World.act(edit self, at: Int, habits: Habits) {
   if @seats[at].connection is some(connection) {
     @use(at, connection, habits)
   } else if @rng.chance(habits.connect) {
-    (connection, open) = @table_at(at).connect(local.port, peer) catch _ { return }
+    limit = if @limits.is_empty() or @rng.chance(0.2) { none } else { @rng.choice(@limits) }
+    (connection, open) = if limit is some(time) {
+      @table_at(at).connect_within(local.port, peer, time) catch _ { return }
+    } else {
+      @table_at(at).connect(local.port, peer) catch _ { return }
+    }
+
     @observe(at)
     @seats[at].connection = connection
     end = @seats[at].end else panic("it has just connected")
     @ends[end].oldest_peer = @seats[at ^ 1].end else @ends.size
     @ends[end].last_crash = @last_crash()
+    @ends[end].limit_at = limit.map(time => @now + time)
     @send(open)
   }
 }
 
 fn World.use(edit self, at: Int, connection: Connection, habits: Habits) {
+  // Rule 10.
+  if @seats[at].end is some(end) and @ends[end].limit_at is some(limit) { expect @now < limit }
+
   if @rng.chance(habits.abort) {
     @carry_out(at % 2, Output { send: @table_at(at).abort(connection) })
   } else if @rng.chance(habits.close) {
@@ -443,8 +459,44 @@ test "they hold when a host aborts and restarts whenever it has found a peer" (s
   }
 }
 
-fn play(seed: Int, pairs: Int, keeps_notes: [Bool; 2] = [false, false]) {
-  var world = World.new(seed, pairs)
+test "they hold when connects have limits of their own" (seed: Int, keeps_notes: [Bool; 2]) {
+  set_time_limit(120s)
+
+  play(seed, 1, keeps_notes, [1ms, 50ms, 300ms, 1s, 3s, 3s])
+}
+
+test "they hold when the wire is cut in a long handshake, and the peer may reboot" (seed: Int) {
+  set_time_limit(120s)
+
+  var world = World { ..World.new(seed, 1), limits: [3s] }
+  rough = world.wire.conditions
+  period = world.hosts[0].table.settings.quiet_period()
+  for _ in 0..1000 {
+    habits = [world.draw_habits(false), world.draw_habits(false)].map(drawn => {
+      Habits { ..drawn, reboot: 0.0 }
+    })
+
+    world.run(step, habits)
+    if world.view(0).state != :confirming or world.rng.chance(0.5) { continue }
+    world.wire.conditions.loss_chance = 1.0
+    world.run(world.rng.below(3) * step, habits)
+    world.maybe_reboot(1, Habits { ..habits[1], reboot: 0.8 })
+    world.run(period - world.rng.below(20) * step, habits.map(drawn => Habits {
+      ..drawn,
+      abort: 0.0,
+    }))
+
+    world.wire.conditions = rough
+  }
+}
+
+fn play(
+  seed: Int,
+  pairs: Int,
+  keeps_notes: [Bool; 2] = [false, false],
+  take limits: List<Duration> = [],
+) {
+  var world = World { ..World.new(seed, pairs), limits }
   for _ in 0..3 {
     world.run(10s, [world.draw_habits(keeps_notes[0]), world.draw_habits(keeps_notes[1])])
   }
@@ -464,6 +516,7 @@ fn play(seed: Int, pairs: Int, keeps_notes: [Bool; 2] = [false, false]) {
 
   // Rule 5: both then open at once on one pair, and get one connection, which closes cleanly.
   world.seats.truncate(2)
+  world.limits.retain(limit => limit > 200ms)
   (ends, clean_closes) = (world.ends.size, world.clean_closes)
   world.run(200ms, tidy.map(habits => Habits { ..habits, connect: 1.0 }))
   expect world.ends.size == ends + 2 and world.clean_closes == clean_closes + 2

@@ -2,8 +2,8 @@
 
 import conntable { BadLimit, Counts, Event, Kind, Output, Packet, Settings, Table }
 import ./helpers {
-  accepted, answer, boot, establish, new_server, new_table, restart, run_alone, server_end,
-  store_note,
+  accepted, answer, boot, client_end, establish, new_server, new_table, pass, restart, run_alone,
+  sent, server_end, store_note,
 }
 
 const usual = Settings { max_packet_lifetime: 2s }
@@ -197,4 +197,74 @@ test "a caller of connect can still match all of its errors" {
   }
 
   panic("a new table doesn't connect")
+}
+
+test "a long limit doesn't let a server that rebooted hand a connection over again" {
+  var client = new_table(1, usual), server = new_server(usual)
+  (_, open) = client.connect_within(5000, server_end, 1m)
+  offer = answer(edit server, open)
+
+  // The server reboots just after its offer, which takes as long as it can, as does each retry.
+  server = boot(2, usual)
+  server.listen(80)
+  pass(edit client, usual.max_packet_lifetime)
+  _ = answer(edit client, offer)
+  for (at, output) in run_alone(edit client, 1h) {
+    server.tick(at + 2 * usual.max_packet_lifetime)
+    _ = server.receive(open)  // Once this is answered, it's with the old tag.
+    _ = server.receive(sent(output))
+    expect server.accept() is none
+  }
+}
+
+test "a long limit doesn't pair a connect with a rebooted peer's, which has the old tag" {
+  var client = new_table(1, usual), server = new_server(usual)
+  (ours, open) = client.connect_within(5000, server_end, 1m)
+  confirm = answer(edit client, answer(edit server, open))
+  _ = server.receive(confirm)
+  _ = accepted(edit server)
+
+  server = new_table(2, usual)
+  _ = run_alone(edit client, usual.quiet_period())
+  (_, later_open) = server.connect(80, client_end)
+  expect later_open.from_tag == confirm.to_tag
+  expect client.receive(later_open) == Output {} and client.state(ours) == :confirming
+}
+
+test "a long limit confirms for one timeout, lets those confirms arrive, and then probes" {
+  var run = Run { ..Run(), confirms_to_lose: 99 }
+  ours = run.connect(16s)
+  run.is_cut = true
+  run.until(20s)
+  expect run.sent.filter(timed => timed.0 > 7000) == [
+    (7800, :confirm),
+    (9400, :confirm),
+    (12_600, :probe),
+    (14_200, :probe),
+    (15_800, :probe),
+    (16_000, :reset),
+  ]
+  expect run.events == [(16_000, :ended(ours, :timed_out))]
+}
+
+test "that timeout counts from the offer" {
+  var run = Run { ..Run(), server: boot(2, usual), confirms_to_lose: 8 }
+  run.server.listen(80)
+  ours = run.connect(30s)
+  run.until(31s)
+  expect run.events == [(14_200 + 9400, :connected(ours))] and run.accept_all() == 1
+}
+
+test "after a long outage, it's connected if a confirm got through, and reset if none did" {
+  var run = Run(), is_confirmed = each(true, false)
+  (ours, open) = run.client.connect_within(5000, server_end, 1m)
+  confirm = answer(edit run.client, answer(edit run.server, open))
+  if is_confirmed { _ = run.server.receive(confirm) }
+  run.is_cut = true
+  run.until(20s)
+  run.is_cut = false
+  run.until(1m)
+  expect run.events
+    == [(20_600, if is_confirmed { :connected(ours) } else { :ended(ours, :reset) })]
+  expect run.accept_all() == Int(is_confirmed)
 }

@@ -75,7 +75,6 @@ test "a connection isn't handed over again by a server that rebooted before its 
     server.tick(at + small.max_packet_lifetime)
     _ = server.receive(open)  // If this were answered, it would be with the old tag.
     _ = server.receive(sent(output))
+    expect server.accept() is none
   }
-
-  expect server.accept() is none
 }
