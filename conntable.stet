@@ -515,7 +515,7 @@ pub fn Table.receive(edit self, incoming: Packet) -> Output {
 
   flow = flow_of(incoming)
   if @links.find(flow) is some(slot) {
-    if @links.at(slot).owns(incoming) { return @hear(slot, incoming) }
+    if @links.at(slot).owns(incoming, @now) { return @hear(slot, incoming) }
     return Output { send: @answer_stranger(slot, incoming) }
   }
 
@@ -648,9 +648,9 @@ fn Table.has_room(self) -> Bool {
 
 // Answers a packet that has a link's endpoints, but isn't meant for it.
 fn Table.answer_stranger(self, slot: Slot, incoming: Packet) -> Packet? {
-  if incoming.kind is not :open { return reset_for(incoming) }
-
   held = @links.at(slot)
+  if held.is_past_limit(@now) { return none }
+  if incoming.kind is not :open { return reset_for(incoming) }
   if held.has_lapsed(@now) { return none }
 
   // Both ends have opened at once. If we've taken up the peer's offer, it still needs ours.
@@ -725,7 +725,7 @@ fn Table.slot_of(self, connection: Connection) -> Slot? {
 
 fn Table.connected_slot(self, connection: Connection) -> Slot {
   slot = @slot_of(connection) else fail UseError.ended
-  if @links.at(slot).state is :opening | :confirming { fail UseError.connecting }
+  if @links.at(slot).is_connecting() { fail UseError.connecting }
   slot
 }
 

@@ -73,6 +73,18 @@ pub fn Link.has_peer(self) -> Bool { @state is not :opening }
 
 pub fn Link.can_send(self) -> Bool { @state is :established | :peer_closed }
 
+pub fn Link.is_connecting(self) -> Bool {
+  claim result == (@state is :opening | :confirming)
+
+  // Each data packet asks this, and it compiles to one comparison where the pattern takes two.
+  Int(@state) < Int(State.established)
+}
+
+// Whether it's too late for any packet, even if its timer has yet to ring.
+pub fn Link.is_past_limit(self, now: Duration) -> Bool {
+  @has_limit and @wait is some(wait) and now >= wait.give_up_at
+}
+
 // A quiet period only outlasts one timeout of confirming. After that the peer may have rebooted and
 // reused its tag, so a link that a long limit keeps going mustn't confirm or offer any more.
 pub fn Link.has_lapsed(self, now: Duration) -> Bool {
@@ -104,18 +116,24 @@ pub fn Link.close(edit self, now: Duration, settings: Settings) {
 }
 
 // Whether a packet was sent to this connection, and not to another between the same endpoints.
-pub fn Link.owns(self, packet: Packet) -> Bool {
+// One that's past its limit owns none.
+pub fn Link.owns(self, packet: Packet, now: Duration) -> Bool {
   if packet.to_tag != @tag { return false }
-  if not @has_peer() {
-    if packet.kind is :offer | :confirm { return packet.from_tag != @departed_tag }
-    return packet.kind is :refuse | :reset
+
+  // The limit is tested in here so that data doesn't pay for it.
+  if @is_connecting() {
+    if @is_past_limit(now) { return false }
+    if not @has_peer() {
+      if packet.kind is :offer | :confirm { return packet.from_tag != @departed_tag }
+      return packet.kind is :refuse | :reset
+    }
   }
 
   packet.from_tag == @peer_tag and packet.kind is not :open | :refuse
 }
 
 pub fn Link.hear(edit self, packet: Packet, now: Duration, settings: Settings) -> Reaction {
-  require @owns(packet)
+  require @owns(packet, now)
 
   // Nothing that the peer sends closes our direction, short of a reset. And an ending is only clean
   // once we've closed too.
@@ -126,8 +144,8 @@ pub fn Link.hear(edit self, packet: Packet, now: Duration, settings: Settings) -
   claim if packet.kind is :reset {
     result.change == :ended(:reset)
       or (not @has_peer()
-        and not @owns(Packet { ..packet, kind: :confirm })
-        and not @owns(Packet { ..packet, kind: :offer }))
+        and not @owns(Packet { ..packet, kind: :confirm }, now)
+        and not @owns(Packet { ..packet, kind: :offer }, now))
   }
 
   // Rule 1: if it forgets such a sender, it pairs with nobody until a packet's lifetime has passed.

@@ -268,3 +268,30 @@ test "after a long outage, it's connected if a confirm got through, and reset if
     == [(20_600, if is_confirmed { :connected(ours) } else { :ended(ours, :reset) })]
   expect run.accept_all() == Int(is_confirmed)
 }
+
+test "a packet at the limit is too late, even if it's received before next_due" {
+  var client = new_table(1, usual), server = new_server(usual)
+  (ours, open) = client.connect_within(5000, server_end, 1s)
+  var next = answer(edit server, open)
+  has_peer = each(false, true)
+  if has_peer { next = answer(edit server, answer(edit client, next)) }
+  pass(edit client, 1s)
+  for kind in Kind.all { expect client.receive(Packet { ..next, kind }) == Output {} }
+
+  last = client.next_due() else panic("it's due")
+  expect last.event == :ended(ours, :timed_out) and (last.send is not none) == has_peer
+}
+
+test "an ack just before the limit is in time, and so is one before next_due with no limit" {
+  var client = new_table(1, usual), server = new_server(usual)
+  has_limit = each(false, true)
+  (ours, open) = if has_limit {
+    client.connect_within(5000, server_end, 1s)
+  } else {
+    client.connect(5000, server_end)
+  }
+
+  ack = answer(edit server, answer(edit client, answer(edit server, open)))
+  pass(edit client, if has_limit { 1s - 1us } else { usual.timeout })
+  expect client.receive(ack).event == :connected(ours)
+}
