@@ -73,14 +73,24 @@ fn Pair.hand_over(edit self, connection: Connection) {
   @handed_over.push(connection)
 }
 
-fn Pair.connect(edit self, peer: u32) {
-  (connection, open) = @table.connect(local_port(peer), endpoint(peer)) catch refusal {
-    expect @model.refusal(peer) == refusal
+fn Pair.begin(edit self, peer: u32, limit: Duration?) -> (Connection, Packet) {
+  time = limit else return @table.connect(local_port(peer), endpoint(peer))
+  @table.connect_within(local_port(peer), endpoint(peer), time)
+}
+
+fn Pair.connect(edit self, peer: u32, limit: Duration?) {
+  is_bad_limit = limit is some(time) and not (1000 <= time.micros() <= 3_600_000_000)
+  (connection, open) = @begin(peer, limit) catch e {
+    match e {
+      conntable.BadLimit(_) => expect is_bad_limit
+      conntable.ConnectError(refusal) => expect not is_bad_limit and @model.refusal(peer) == refusal
+    }
+
     return
   }
 
-  expect @model.refusal(peer) is none
-  expect_same(Output { send: open }, peer, @model.connect(peer, open.from_tag))
+  expect not is_bad_limit and @model.refusal(peer) is none
+  expect_same(Output { send: open }, peer, @model.connect(peer, open.from_tag, limit))
   @last_tags[peer] = open.from_tag
   @hand_over(connection)
 }
@@ -169,7 +179,13 @@ test "they agree too when it gives notes and restarts from them" (seed: Int, sec
   compare(seed, secret, keeps_notes: true)
 }
 
-fn compare(seed: Int, secret: [u8; 16], keeps_notes: Bool) {
+test "they agree too when connects have limits" (seed: Int, secret: [u8; 16], keeps_notes: Bool) {
+  set_time_limit(120s)
+
+  compare(seed, secret, keeps_notes, [0s, 1ms, 3ms, 30ms, 100ms, 130ms, 400ms, 1h, 1h + 1us])
+}
+
+fn compare(seed: Int, secret: [u8; 16], keeps_notes: Bool, limits: [Duration] = []) {
   var rng = random.new(seed)
   var pair = Pair { table: Table(99, secret, settings), model: Plain { settings } }
   for _ in 0..2000 {
@@ -180,7 +196,10 @@ fn compare(seed: Int, secret: [u8; 16], keeps_notes: Bool) {
       40..=44 => pair.receive(peer, Kind.all[rng.below(Kind.all.size)], theirs, u64(rng.below(2)))
       45..=54 => pair.receive(peer, :open, theirs, 0)
       55..=64 => pair.receive(peer, :confirm, theirs, ours)
-      65..=69 => pair.connect(peer)
+      65..=69 => pair.connect(
+        peer,
+        if limits.is_empty() or rng.chance(0.2) { none } else { rng.choice(limits) },
+      )
       70..=73 => pair.accept()
       74..=85 => pair.end(peer, rng.chance(0.1))
       86..=88 => pair.listen(local_port(peer), rng.chance(0.9))

@@ -21,6 +21,7 @@ pub data Full {
   is_handed_over: Bool,
   owes_peer_closed: Bool = false,
   resets: List<(u64, Duration)> = [],  // Who reset it while it was opening, and when.
+  offered_at: Duration = 0s,           // When it took up an offer.
   next_send: Duration = 0s,
   deadline: Duration? = none,
   retries: Int = 0,
@@ -90,13 +91,14 @@ pub fn Plain.refusal(self, peer: u32) -> conntable.ConnectError? {
   if @left() == 0 and not @half_open.any(tiny => tiny.peer == peer) { :needs_note } else { none }
 }
 
-pub fn Plain.connect(edit self, peer: u32, new_tag: u64) -> Did {
+pub fn Plain.connect(edit self, peer: u32, new_tag: u64, limit: Duration?) -> Did {
   known = @half_open.first_where(tiny => tiny.peer == peer)?.tag
   tag = known else new_tag
   if known is none { @begun += 1 }
   @half_open.retain(tiny => tiny.peer != peer)
   @full.push(Full { peer, state: :opening, tag, peer_tag: 0, is_handed_over: true })
   @ask(@full.size - 1)
+  if limit is some(time) { @full[@full.size - 1].deadline = @now + time }
   Did { send: (:open, tag, 0) }
 }
 
@@ -141,7 +143,10 @@ pub fn Plain.tick(edit self, now: Duration) -> List<(u32, Did)> {
         (full.peer, Did { ..@abort(at), news: if full.is_handed_over { :timed_out } else { none } })
       )
     } else if now >= full.next_send {
-      done.push((full.peer, Did { send: (question(full.state), full.tag, full.peer_tag) }))
+      if @retry(full) is some(kind) {
+        done.push((full.peer, Did { send: (kind, full.tag, full.peer_tag) }))
+      }
+
       @full[at].retries += 1
       @full[at].next_send = now + @settings.first_retry * (1 << min(full.retries + 1, 3))
       if full.deadline is none { @ask(at) }
@@ -149,6 +154,13 @@ pub fn Plain.tick(edit self, now: Duration) -> List<(u32, Did)> {
   }
 
   done
+}
+
+// Confirms last one timeout from the offer. A packet's lifetime later, probes take their place.
+fn Plain.retry(self, full: Full) -> Kind? {
+  waited = @now - full.offered_at
+  if full.state != :confirming or waited < @settings.timeout { return question(full.state) }
+  if waited >= @settings.timeout + @settings.max_packet_lifetime { :probe } else { none }
 }
 
 table question(state: State) -> Kind {
@@ -208,7 +220,9 @@ pub fn Plain.receive(
     if kind is :open {
       return match full.state {
         :opening => Did { send: (:offer, full.tag, theirs) }
-        :confirming if theirs == full.peer_tag => Did { send: (:offer, full.tag, theirs) }
+        :confirming if theirs == full.peer_tag and @retry(full) == :confirm => Did {
+          send: (:offer, full.tag, theirs),
+        }
         :confirming => Did {}
         else => Did { send: (:probe, full.tag, full.peer_tag) }
       }
@@ -278,7 +292,7 @@ fn Plain.advance(edit self, at: Int, kind: Kind, theirs: u64) -> Did {
     if question(state) is :probe {
       (full.next_send, full.deadline) = (@now + @settings.keepalive, none)
     } else if was.state is :opening {
-      (full.next_send, full.retries) = (@now + @settings.first_retry, 0)
+      (full.next_send, full.retries, full.offered_at) = (@now + @settings.first_retry, 0, @now)
     }
   } else {
     _ = @full.remove(at)
