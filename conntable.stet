@@ -127,6 +127,8 @@ pub unique type Table {
   claim every pub method { @keeps_peers(old self) and @keeps_slots(old self) }
   claim every pub method except [receive] { @queued_nothing(old self) }
   claim every pub method except [connect, connect_within, accept] { @handed_over_nothing(old self) }
+  // Rule 10: nothing moves a connect's limit.
+  claim every pub method { @keeps_limits(old self) }
   // A quiet period is never cut short.
   claim every pub method { @keeps_quiet(old self) }
 
@@ -194,6 +196,19 @@ pub fn Table.is_listening(self, port: u16) -> Bool {
 // `ended` event will say how it went.
 pub fn Table.connect(edit self, local_port: u16, peer: Endpoint) -> (Connection, Packet)
     fails ConnectError {
+  spec wanted = Flow { peer_host: peer.host, peer_port: peer.port, local_port }
+
+  claim never allocates
+
+  // Rule 3: it takes no other connection's place.
+  claim @leaves_others_alone(old self, wanted)
+  claim succeeds == (old self).can_connect(wanted)
+  claim if succeeds {
+    @has_just_opened(old self, wanted, result.0, result.1) and @limit_at(wanted) is none
+  } else {
+    identical(self, old self)
+  }
+
   @begin_connect(local_port, peer, limit: none)
 }
 
@@ -204,6 +219,21 @@ pub fn Table.connect_within(
   peer: Endpoint,
   limit: Duration,
 ) -> (Connection, Packet) fails BadLimit | ConnectError {
+  spec wanted = Flow { peer_host: peer.host, peer_port: peer.port, local_port }
+  spec is_in_range = 1000 <= limit.micros() <= 3_600_000_000
+
+  claim never allocates
+
+  // Rules 3 and 11: it takes no other connection's place, and moves no other's timer.
+  claim @leaves_others_alone(old self, wanted)
+  claim if not is_in_range { fails BadLimit }
+  claim succeeds == (is_in_range and (old self).can_connect(wanted))
+  claim if succeeds {
+    @has_just_opened(old self, wanted, result.0, result.1) and @limit_at(wanted) == @now + limit
+  } else {
+    identical(self, old self)
+  }
+
   if limit < 1ms or limit > 1h { fail BadLimit {} }
   @begin_connect(local_port, peer, limit)
 }
@@ -214,37 +244,6 @@ fn Table.begin_connect(
   peer: Endpoint,
   limit: Duration?,
 ) -> (Connection, Packet) fails ConnectError {
-  spec wanted = Flow { peer_host: peer.host, peer_port: peer.port, local_port }
-
-  claim never allocates
-
-  // Rule 3: it takes no other connection's place.
-  claim @leaves_others_alone(old self, wanted)
-  claim if fails { identical(self, old self) }
-
-  // Rules 1 and 2: no earlier connection on these ports had its tag.
-  claim if succeeds {
-    (old self).stage(wanted, result.0.tag) is :unborn | :half_open
-      and @is_held(result.0)
-      and result.0.flow == wanted
-      and result.1.from_tag == result.0.tag
-      and result.1.kind is :open
-  }
-
-  // It's refused while the table is new or the ports are taken, and otherwise only if it's full,
-  // or a new handshake would go past its note.
-  claim succeeds
-    == ((old self).is_ready()
-      and (old @links).get(wanted) is none
-      and (old @quiet).get(wanted) is none
-      and (old self).has_room()
-      and ((old self).handshakes_left() != 0 or (old @half_open).get(wanted) is not none))
-
-  // It uses one of the allowance, unless it takes over a half-open record.
-  claim if succeeds {
-    @tags.issued == old @tags.issued + Int((old @half_open).get(wanted) is none)
-  }
-
   flow = Flow { peer_host: peer.host, peer_port: peer.port, local_port }
   if not @is_ready() { fail ConnectError.starting }
   if @links.find(flow) is not none { fail ConnectError.in_use }
@@ -378,14 +377,27 @@ pub fn Table.next_due(edit self) -> Output? {
     if result is none and @links.get(flow) is some(held) { held.value.due > @now }
   }
 
+  // Rule 10: a connect doesn't time out before its limit, and sends nothing but a reset after it.
+  claim every flow: Flow {
+    if (old self).limit_at(flow) is some(limit) and @now < limit { @limit_at(flow) == limit }
+  }
+
+  claim if result?.send is some(outgoing) and outgoing.kind is not :reset {
+    not (old self).is_past_limit(flow_of(outgoing.reply(:ack)))
+  }
+
   claim if result?.send is some(outgoing) { not answers_open(outgoing) }
   claim if result?.event is some(event) { (old self).is_held(event.connection()) }
 
   while @timers.earliest() is some(timer) and timer.due <= @now {
     invariant @only_went_forward(old self) and @keeps_peers(old self) and @keeps_slots(old self)
     invariant @handed_over_nothing(old self) and @queued_nothing(old self)
+    invariant @keeps_limits(old self)
+    invariant every flow: Flow { @limit_at(flow) == (old self).limit_at(flow) }
     invariant every flow: Flow {
-      @links.get(flow)?.value.due == (old @links).get(flow)?.value.due
+      if (old @links).get(flow) is some(was) and was.value.due > @now {
+        @links.get(flow)?.value.due == was.value.due
+      }
     }
 
     slot = timer.slot
@@ -445,6 +457,11 @@ pub fn Table.receive(edit self, incoming: Packet) -> Output {
 
   // Rule 1: a packet for a connection that's over changes nothing, unless it's an open.
   claim if was is :over and incoming.kind is not :open { identical(self, old self) }
+
+  // Rule 10: once a connect's limit is reached, no packet connects it or makes it send.
+  claim if (old self).is_past_limit(flow_of(incoming)) {
+    identical(self, old self) and result == Output {}
+  }
 
   // Rule 1: until a `connect` has a peer, it's only moved by an answer to its own open. A table
   // gives those answers to nothing else, so they can't be older than the `connect`.

@@ -56,11 +56,23 @@ pub type Link {
       and (if old @has_peer() { @has_peer() and @peer_tag == old @peer_tag })
       and (if @is_queued { old @is_queued })
   }
+  // Rule 10: a limit lasts just as long as the handshake, and the link is due by then.
+  claim if @has_limit {
+    @is_connecting() and @wait is some(wait) and @due <= wait.give_up_at
+  }
+  claim every pub method {
+    if @is_connecting() { old @is_connecting() and @limit_at() == old @limit_at() }
+  }
+
+pub spec fn Link.limit_at(self) -> Duration? {
+  if @has_limit { @wait?.give_up_at } else { none }
+}
 
 // A limit stands in for the timeout, in the handshake alone.
 pub fn Link.opening(tag: Tag, now: Duration, settings: Settings, limit: Duration? = none) -> Link {
-  var link = Link { state: :opening, tag, peer_tag: no_tag, has_limit: limit is not none }
+  var link = Link { state: :opening, tag, peer_tag: no_tag }
   link.begin_wait(limit else settings.timeout, now, settings)
+  link.has_limit = limit is not none
   link
 }
 
@@ -193,6 +205,8 @@ pub fn Link.ring(edit self, now: Duration, settings: Settings) -> Alarm {
 }
 
 fn Link.begin_wait(edit self, patience: Duration, now: Duration, settings: Settings) {
+  proved require not @has_limit
+
   @wait = Wait { give_up_at: now + patience, retry_delay: settings.first_retry }
   @retry_after(settings.first_retry, now)
 }

@@ -1,5 +1,5 @@
-// Rules 1, 2 and 8, for any run of calls on one table, and then for any run of calls and crashes on
-// a host that keeps a note. Each function returns whether its rule held.
+// Rules 1, 2, 8 and 10, for any run of calls on one table, and then for any run of calls and
+// crashes on a host that keeps a note. Each function returns whether its rule held.
 
 import ./conntable { Connection, Endpoint, Packet, Settings, Table, note_size }
 import ./note { Note }
@@ -21,7 +21,7 @@ pub type Call =
 
 // Makes a call, and returns the connection that it hands to the application, if it does.
 fn make(edit table: Table, call: Call) -> Connection? {
-  claim table.only_went_forward(old table)
+  claim table.only_went_forward(old table) and table.keeps_limits(old table)
   claim if result is some(handed) {
     (old table).stage(handed.flow, handed.tag) is :unborn | :half_open | :queued
       and table.stage(handed.flow, handed.tag) is :handed_over
@@ -53,7 +53,7 @@ fn make(edit table: Table, call: Call) -> Connection? {
 }
 
 fn make_all(edit table: Table, calls: [Call]) {
-  claim table.only_went_forward(old table)
+  claim table.only_went_forward(old table) and table.keeps_limits(old table)
 
   for call in calls { _ = make(edit table, call) }
 }
@@ -89,6 +89,23 @@ pub fn keeps_old_packets_out(
 
   output = table.receive(packet)
   not is_for_earlier or (output.event is none and output.deliver_to is none)
+}
+
+// Once its limit has passed and nothing more is due, a connect is connected or has ended.
+pub fn stops_trying_by_its_limit(
+  edit table: Table,
+  port: u16,
+  peer: Endpoint,
+  limit: Duration,
+  during: [Call],
+) -> Bool {
+  claim result
+
+  called_at = table.now
+  (connection, _) = table.connect_within(port, peer, limit) catch _ { return true }
+  make_all(edit table, during)
+  if table.now < called_at + limit or table.next_due() is not none { return true }
+  table.state(connection) is not some(:opening | :confirming)
 }
 
 // A note that's just been taken can be reported, and the table is then ready with a whole

@@ -90,6 +90,55 @@ spec fn Table.keeps_slots(self, before: Table) -> Bool {
   }
 }
 
+// A connect is refused while the table is new or the ports are taken, and otherwise only if it's
+// full, or a new handshake would go past its note.
+spec fn Table.can_connect(self, flow: Flow) -> Bool {
+  @is_ready()
+    and @links.get(flow) is none
+    and @quiet.get(flow) is none
+    and @has_room()
+    and (@handshakes_left() != 0 or @half_open.get(flow) is not none)
+}
+
+// Rules 1 and 2: no earlier connection on a connect's ports had its tag. It uses one of the
+// allowance, unless it takes over a half-open record.
+spec fn Table.has_just_opened(
+  self,
+  before: Table,
+  flow: Flow,
+  opened: Connection,
+  open: Packet,
+) -> Bool {
+  before.stage(flow, opened.tag) is :unborn | :half_open
+    and @is_held(opened)
+    and opened.flow == flow
+    and open.from_tag == opened.tag
+    and open.kind is :open
+    and @tags.issued == before.tags.issued + Int(before.half_open.get(flow) is none)
+}
+
+// When a flow's handshake reaches its own limit, if it has one.
+internal spec fn Table.limit_at(self, flow: Flow) -> Duration? {
+  (try @links.get(flow)).value.limit_at()
+}
+
+spec fn Table.is_past_limit(self, flow: Flow) -> Bool {
+  @limit_at(flow) is some(limit) and @now >= limit
+}
+
+// Whether each connect that's still trying is new, or was trying before with the same limit.
+internal spec fn Table.keeps_limits(self, before: Table) -> Bool {
+  every flow: Flow {
+    if @links.get(flow)?.value is some(held) and held.is_connecting() {
+      before.stage(flow, held.tag) is :unborn | :half_open
+        or (before.links.get(flow)?.value is some(was)
+          and was.tag == held.tag
+          and was.is_connecting()
+          and was.limit_at() == held.limit_at())
+    }
+  }
+}
+
 // Whether each quiet record is still there, unless its whole period has passed.
 spec fn Table.keeps_quiet(self, before: Table) -> Bool {
   every flow: Flow {
