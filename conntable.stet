@@ -667,7 +667,7 @@ fn Table.answer_stranger(self, slot: Slot, incoming: Packet) -> Packet? {
   held = @links.at(slot)
   if held.is_past_limit(@now) { return none }
   if incoming.kind is not :open { return reset_for(incoming) }
-  if held.has_lapsed(@now) { return none }
+  if held.has_lapsed(@now, @settings) { return none }
 
   // Both ends have opened at once. If we've taken up the peer's offer, it still needs ours.
   if not held.has_peer() or (held.state is :confirming and incoming.from_tag == held.peer_tag) {

@@ -39,12 +39,11 @@ pub type Link {
   // The latest peer that reset us while we were opening. Its ports then rest for a quiet period, so
   // there's only another if its host restarts, or if our limit is longer than that.
   departed_tag: Tag? = none,
-  // By then, the packets of all the peers that departed before that one are gone.
-  takes_offers_from: Duration = 0s,
+  // The earliest that we can take up an offer, and once we have, when we did. By then, the packets
+  // of all the peers that departed before that one are gone.
+  offer_at: Duration = 0s,
   // Whether it's in a handshake that has a limit of its own.
   has_limit: Bool = false,
-  // One timeout after it took up an offer.
-  offer_lapses_at: Duration = 0s,
   pub readonly is_queued: Bool = false,
   is_close_unreported: Bool = false,
   pub readonly due: Duration = 0s,
@@ -99,8 +98,8 @@ pub fn Link.is_past_limit(self, now: Duration) -> Bool {
 
 // A quiet period only outlasts one timeout of confirming. After that the peer may have rebooted and
 // reused its tag, so a link that a long limit keeps going mustn't confirm or offer any more.
-pub fn Link.has_lapsed(self, now: Duration) -> Bool {
-  @has_limit and @state is :confirming and now >= @offer_lapses_at
+pub fn Link.has_lapsed(self, now: Duration, settings: Settings) -> Bool {
+  @has_limit and @state is :confirming and now >= @offer_at + settings.timeout
 }
 
 // Whether a packet that the link owns should go on to the transport. Nothing does before the
@@ -162,10 +161,10 @@ pub fn Link.hear(edit self, packet: Packet, now: Duration, settings: Settings) -
 
   // Rule 1: if it forgets such a sender, it pairs with nobody until a packet's lifetime has passed.
   claim if old @departed_tag is not none and @departed_tag != old @departed_tag {
-    @takes_offers_from == now + settings.max_packet_lifetime + 1us
+    @offer_at == now + settings.max_packet_lifetime + 1us
   }
 
-  claim if now < old @takes_offers_from { @has_peer() == old @has_peer() }
+  claim if now < old @offer_at { @has_peer() == old @has_peer() }
 
   had_peer = @has_peer()
   reaction = if had_peer {
@@ -197,11 +196,11 @@ pub fn Link.ring(edit self, now: Duration, settings: Settings) -> Alarm {
     @begin_wait(settings.timeout, now, settings)
   }
 
-  if not @has_lapsed(now) { return :send(@state.asks) }
+  if not @has_lapsed(now, settings) { return :send(@state.asks) }
 
   // A probe finds out whether a confirm got through, and can't make a connection. One that overtook
   // a confirm would be reset though that succeeds, so it waits until they're all gone.
-  if now < @offer_lapses_at + settings.max_packet_lifetime { :nothing } else { :send(:probe) }
+  if @has_lapsed(now - settings.max_packet_lifetime, settings) { :send(:probe) } else { :nothing }
 }
 
 fn Link.begin_wait(edit self, patience: Duration, now: Duration, settings: Settings) {
@@ -269,7 +268,7 @@ fn Link.hear_first_answer(
   // since the reset could also be for a connection that had our tag before a reboot.
   if packet.kind is :reset {
     if @departed_tag is some(earlier) and earlier != packet.from_tag {
-      @takes_offers_from = now + settings.max_packet_lifetime + 1us
+      @offer_at = now + settings.max_packet_lifetime + 1us
     }
 
     @departed_tag = packet.from_tag
@@ -281,10 +280,10 @@ fn Link.hear_first_answer(
   if packet.kind is :confirm { return Reaction { reply: :open } }
 
   // This offer may be from a peer that has departed. One that's still there will answer a retry.
-  if now < @takes_offers_from { return Reaction {} }
+  if now < @offer_at { return Reaction {} }
 
   @peer_tag = packet.from_tag
   @state = :confirming
-  @offer_lapses_at = now + settings.timeout
+  @offer_at = now
   Reaction { reply: :confirm }
 }
