@@ -1,6 +1,7 @@
 // Fills a table with the default settings to every limit at once, floods it, and checks that
 // nothing was lost. It prints how long each phase took, which means most in an optimized build.
-// Then it does the same with a restarted table, whose note the flood uses up.
+// Then it does the same with a restarted table, whose note the flood uses up. Last, it fills a
+// table with connects that have limits of up to an hour.
 
 import conntable { Connection, Counts, Endpoint, Output, Packet, Settings, Table }
 
@@ -56,6 +57,35 @@ fn main() {
   renew_note(edit server)
   Console.print("A restarted table")
   fill_and_flood(edit server)
+
+  Console.print("A table that's full of connects")
+  wait_out_limits()
+}
+
+// Each port has a limit of its own, and nobody answers.
+fn wait_out_limits() {
+  var client = Table(2, [42; 16], settings), timeouts = 0
+  (start, count) = (settings.quiet_period(), settings.max_connections)
+  client.tick(start)
+  for port in 0..count {
+    _ = client.connect_within(u16(port), server_end, 1h - port * 360ms)
+  }
+
+  timed("connects retried until their limits", count, () => {
+    while client.next_deadline() is some(deadline) {
+      client.tick(deadline)
+      while client.next_due() is some(output) {
+        some(:ended(connection, :timed_out)) = output.event else continue
+        check(
+          deadline == start + 1h - Int(connection.local_port()) * 360ms,
+          "each ends at its limit",
+        )
+        timeouts += 1
+      }
+    }
+  })
+
+  check(timeouts == count, "every connect times out")
 }
 
 fn renew_note(edit server: Table) {
