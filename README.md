@@ -42,6 +42,26 @@ fn main() {
 To see it on a lossy wire, build the demo: `stet build demo/main.stet -o tmp/demo && tmp/demo`.
 That wire is the module `net/conntable/wire`, which your own tests can use too.
 
+## Giving a connect its own time limit
+`connect` gives up after the table's `timeout`, which is 10 seconds by default. `connect_within`
+takes a limit for that one handshake, from 1 millisecond to 1 hour.
+
+```stet
+// There's another server to try, so move on after a second.
+(hasty, first_open) = client.connect_within(5000, Endpoint { host: 2, port: 80 }, 1s)
+
+// This server may have just booted, or its ports may be resting, so outlast its quiet period.
+(patient, second_open) = client.connect_within(5001, Endpoint { host: 3, port: 80 }, 30s)
+```
+
+Any other limit fails with `BadLimit`, ahead of `connect`'s errors. The limit counts from the call,
+and a connect that isn't connected by then ends as `timed_out`. Once it's connected, closes and
+probes go by `timeout`.
+
+However long its limit, a connect only confirms an offer for one `timeout`, since that's all that a
+rebooted peer waits out. It's then silent for one packet lifetime, and probes until its limit. If
+the peer answers, it's connected when the peer has the connection, and `reset` when it hasn't.
+
 ## Restarting without the wait
 A new table is no use for one quiet period, which is 14 seconds with a 2-second packet lifetime. A
 host that keeps a restart note on its disk only waits on its first run.
@@ -94,7 +114,7 @@ fn main() {
 
 A restarted table has no connections, listeners or resting ports, and its clock starts at zero. It
 isn't ready until a note of its own is reported, however long that takes. The peer needs no note,
-and its own resting ports still rest.
+and its own resting ports still rest, which a connect with a long enough limit waits out.
 
 **The limits**
 - A note is 44 bytes, and is as private as the secret, which it holds. The secret lasts until the
@@ -120,6 +140,7 @@ and its own resting ports still rest.
 | `next_deadline()` | Says how long you can sleep if no packet comes. It leaves out when a new table is ready, and when resting ports are free. |
 | `listen(port)`, `stop_listening(port)`, `accept()` | Take connections from peers. Try `accept` after packets arrive. |
 | `connect(local_port, peer)` | Returns a connection and its first packet. |
+| `connect_within(local_port, peer, limit)` | The same, with its own time limit. What this page says of `connect` goes for it too. |
 | `data_header(c)`, `receipt_header(c)` | Return the packet to put in front of your data, or of your acknowledgment of data. |
 | `close(c)`, `abort(c)` | Close our direction, or end the connection at once. Both return the packet to send. |
 | `state(c)`, `counts()`, `is_ready()` | Say how things stand. |
@@ -147,9 +168,9 @@ is open, offer, confirm and ack, and after it every packet has to carry both tag
 each end waits for an offer of its own.
 
 A reboot forgets which tags were used, so a new table begins nothing for one quiet period: `timeout`
-plus twice `max_packet_lifetime`. By then the old packets are gone, and so are the handshakes that
-could still send more. Ports rest for the same time after a close, so that a lost last packet can be
-sent again.
+plus twice `max_packet_lifetime`. By then the old packets are gone, and no handshake that had its
+offer can still confirm it. Ports rest for the same time after a close, so that a lost last packet
+can be sent again.
 
 A tag comes from the secret and a count of handshakes. A note has the secret, and a count that its
 table won't pass until a later note is stored. A restarted table counts on from there, so it repeats
@@ -220,6 +241,16 @@ reboot depends on both hosts and the wire, and is only tested.
   `next_deadline` is no later than any connection is due. That those times are the right ones, and
   that a close from before `accept` gets reported, is only tested.
 
+**A connect's limit**
+- Once its limit has passed and `next_due` has returned none, a connect is connected or has ended.
+  From the tick that reaches the limit, no packet changes one that's still trying or gets an answer
+  from it, and `next_due` sends nothing for it but a reset.
+- `next_due` doesn't end it before its limit, nothing moves the limit, and it has none once it's
+  connected. That it retries meanwhile, and that it ends as `timed_out`, are only tested.
+- A limit that's out of range fails with `BadLimit`, and changes nothing. With any other,
+  `connect_within` succeeds just when `connect` would, and leaves other connections and their timers
+  as they were. That they keep their timing from then on is only tested.
+
 **The rest**
 - It doesn't keep these rules by refusing everything. `connect` succeeds on free ports once the
   table is ready, unless it needs allowance and has none, and a good confirm to a listening port is
@@ -243,10 +274,12 @@ reboot depends on both hosts and the wire, and is only tested.
   the peer, that a confirm or an offer is ignored once its reset has arrived, that crossed opens
   make one connection, that a clean close takes both ends, and that nothing waits forever.
   tests/chaos.tests has a referee watch two hosts, on one pair of ports or three, through loss,
-  repeats, stragglers, floods, reboots that reuse their tags, and restarts from notes.
+  repeats, stragglers, floods, reboots that reuse their tags, and restarts from notes. It does so
+  for connects with limits too, and through outages that outlast a reboot.
 - The rest of the protocol, its timers, its limits and the order of its queues, against a plain
   version (tests/plain.tests) and simple models.
 - That tags depend on every bit of the secret and of the flow (tests/forging.tests), and the hash
   tables' seeds on the secret. That this makes them hard to guess rests on SipHash.
 - The full size, under a flood of ten million opens, both for an ordinary table and for a restarted
-  one whose note the flood uses up (test/full_size.stet).
+  one whose note the flood uses up, and 10,000 connects with limits of up to an hour
+  (test/full_size.stet).
