@@ -192,10 +192,9 @@ proved.stet, and rules.stet defines their terms.
 **Old packets**
 - Each connection has a tag that no earlier one on its ports had. A `connect` that finds a half-open
   record takes over its tag.
-- No packet gives a `connect` its peer but an offer with its tag, and until then none causes an
-  event but a refusal. `receive` only sends those two in answer to an open with that tag, and
-  `next_due` never does. That this keeps out every connection that was over before the `connect` is
-  only tested.
+- A `connect` only gets its peer from an offer that has its tag. Until then, no packet but a
+  refusal causes an event. A table only sends an offer or a refusal in answer to an open with that
+  tag. It's only tested that this keeps out every connection that was over before the `connect`.
 - A packet sent to a connection that's over is never delivered and causes no event. Unless it's an
   open, it changes nothing at all.
 - An event or a delivery that a packet causes is for the connection whose ports and tag it was sent
@@ -205,20 +204,21 @@ proved.stet, and rules.stet defines their terms.
 - A reset with a half-open record's tag ends it for good.
 - A table holds no connection, even a half-open one, until it's ready. An ordinary one isn't until a
   quiet period has passed, and a restarted one isn't until a report succeeds.
-- A quiet record lasts at least its whole period, and no connection begins on its ports meanwhile.
-  A `closed` event and an `abort` that returns a reset each start one. That timeouts do, and
-  closes that have no event, is only tested.
+- Resting ports rest for the whole quiet period, and no connection begins on them meanwhile. They
+  start to rest when `receive` reports `closed`, or `abort` returns a reset. It's only tested that
+  they rest after any other clean close, or after a timeout.
 
 That's as far as one table can go. That the period is long enough to keep old packets out across a
-reboot depends on both hosts and the wire, and is only tested.
+reboot depends on both hosts and the wire, and is only tested. REVIEWS.md has a case where an old
+reset gets in, after a host reboots with the same secret.
 
 **Restarts**
-- Take a host that has a note on its disk, replaces that only with its latest, and reports and
-  restarts from no other. Wherever its crashes fall, no two connections that it's handed from then
-  on have the same ports and tag. A packet sent to a tag that it had before a restart is never
-  delivered and causes no event. Unless it's an open, it changes nothing at all. What the peer makes
-  of old packets is only tested. So is restarting from an earlier note that's still allowed, or
-  after an ordinary table has run.
+- Say that a host keeps one note on its disk, only replaces it with the latest, and only reports and
+  restarts from the one on its disk. Then wherever its crashes fall, no two connections that it's
+  handed from then on have the same ports and tag. A packet sent to a tag that it had before a
+  restart is never delivered and causes no event. Unless it's an open, it changes nothing at all.
+- That doesn't cover the peer: what it makes of old packets is only tested. So is restarting from an
+  earlier note that's still allowed, or after an ordinary table has run.
 - A table never begins more handshakes than its note covers. Only a new half-open record, or a
   `connect` that finds none, uses one, and only a report adds any. With none left, an open that has
   no half-open record changes nothing.
@@ -235,32 +235,35 @@ reboot depends on both hosts and the wire, and is only tested.
 **Floods and other connections**
 - No open, and no packet without the tags of the connection or handshake on its ports, changes any
   established connection, causes an event or is delivered. Nor does `tick` change one.
-- Whatever its tags, and however full the table is, a packet leaves every connection on other ports
-  as it was, along with its timer. So do `connect`, `accept`, `close` and `abort`.
+- Whatever its tags, and however full the table is, a packet leaves connections on other ports as
+  they were, along with their timers. So do `connect`, `accept`, `close` and `abort`. This leaves
+  out half-open connections, since an open can push out the oldest.
 - `next_due` only ends a connection whose own timer is due, and only returns none when none is due.
-  `next_deadline` is no later than any connection is due. That those times are the right ones, and
-  that a close from before `accept` gets reported, is only tested.
+  `next_deadline` is no later than any connection is due.
+- It's only tested that timers are set to the right times, and that `next_due` gives the right
+  events: a timeout as `timed_out` and never `closed`, and a peer's close from before `accept`.
 
 **A connect's limit**
 - Once its limit has passed and `next_due` has returned none, a connect is connected or has ended.
   From the tick that reaches the limit, no packet changes one that's still trying or gets an answer
   from it, and `next_due` sends nothing for it but a reset.
-- `next_due` doesn't end it before its limit, nothing moves the limit, and it has none once it's
-  connected. That it retries meanwhile, and that it ends as `timed_out`, are only tested.
+- While it's trying, nothing moves its limit, and `next_due` doesn't end it early. It's only tested
+  that it retries, and that the limit has no effect once it's connected.
 - A limit that's out of range fails with `BadLimit`, and changes nothing. With any other,
   `connect_within` succeeds just when `connect` would, and leaves other connections and their timers
   as they were. That they keep their timing from then on is only tested.
 
 **The rest**
-- It doesn't keep these rules by refusing everything. `connect` succeeds on free ports once the
-  table is ready, unless it needs allowance and has none, and a good confirm to a listening port is
-  queued, if the table finds that it has room. Counting that room is only tested. Good data reaches
-  an established connection that has been handed over, until its peer closes.
+- If the table is ready and finds that it has room, `connect` succeeds on free ports, unless it
+  needs allowance and has none. If it finds room, a good confirm to a listening port is queued.
+- That a handshake finishes is only tested. So are counting the room, answering an open, taking up
+  an offer, and `accept` returning what's queued.
+- Good data reaches an established connection that has been handed over, until its peer closes.
 - `data_header` and `close` succeed just while our direction is open, and `receipt_header` from the
   end of the handshake to the end of the connection. `close` leaves the peer's direction as it was.
-- While our direction is open, no packet closes it or ends the connection, short of a reset. A
-  `closed` event only comes from the peer's close in the state `half_closed`, or its acknowledgment
-  in `finishing`. That the states are reached rightly is only tested.
+- While our direction is open, no packet closes it or ends the connection, short of a reset.
+- `receive` only reports `closed` for the peer's close in the state `half_closed`, or for its
+  acknowledgment of ours in `finishing`. It's only tested that those states are reached rightly.
 - `listen` and `stop_listening` change whether their own port listens, and no other.
 - `connect`, `accept`, `close`, `abort`, `tick`, `next_due` and `receive` never allocate.
 - A packet reads back as it was written, and decoding never panics.
