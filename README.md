@@ -102,6 +102,10 @@ fn renew_note(edit table: Table) {
 }
 
 fn main() {
+  // A second run waits here until this one has ended or been killed, so they never share a note.
+  // Keep the lock for as long as the table. It has its own file, since a save replaces the note's.
+  _lock = io.lock("restart.lock")
+
   var table = start()
   renew_note(edit table)
   (_, open) = table.connect(5000, Endpoint { host: 2, port: 80 })
@@ -112,6 +116,12 @@ fn main() {
 }
 ```
 
+The program needs access to those two files. Add this line to its `limits` block in package.stet:
+
+```text
+  may edit restart.note, restart.lock
+```
+
 A restarted table has no connections, listeners or resting ports, and its clock starts at zero. It
 isn't ready until a note of its own is reported, however long that takes. The peer needs no note,
 and its own resting ports still rest, which a connect with a long enough limit waits out.
@@ -120,7 +130,8 @@ and its own resting ports still rest, which a connect with a long enough limit w
 - A note is 44 bytes, and is as private as the secret, which it holds. The secret lasts until the
   host next makes an ordinary table.
 - Only the host's last reported note, or one taken after it, may be used, and by one table at a
-  time. The package can't detect an old copy, so never restore one from a backup or a snapshot.
+  time, which the example's lock sees to. The package can't detect an old copy, so never restore one
+  from a backup or a snapshot.
 - A note covers `allowance` new handshakes from when it's taken. That's from 1 to 1,000,000,000,
   which is the default. Each successful `connect` and each new half-open record uses one, but not a
   repeated open, or a `connect` that takes over a half-open record.
@@ -286,3 +297,5 @@ reset gets in, after a host reboots with the same secret.
 - The full size, under a flood of ten million opens, both for an ordinary table and for a restarted
   one whose note the flood uses up, and 10,000 connects with limits of up to an hour
   (test/full_size.stet).
+- That the restart example builds as shown, and repeats no tag when its runs overlap or are killed
+  (test/readme.sh).
