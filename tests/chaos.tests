@@ -330,11 +330,15 @@ fn World.keep_notes(edit self, side: Int, habits: Habits) {
   }
 }
 
+fn World.send_stray(edit self, at: Int, from: Endpoint) {
+  @send(Packet { kind: :open, from, to: @seats[at].local, from_tag: @rng.next(), to_tag: 0 })
+}
+
 fn World.act(edit self, at: Int, habits: Habits) {
   Seat { local, peer, .. } = @seats[at]
   if @rng.chance(habits.flood) {
     from = if @rng.chance(0.2) { peer } else { Endpoint { ..peer, host: u32(@rng.between(2, 99)) } }
-    @send(Packet { kind: :open, from, to: local, from_tag: @rng.next(), to_tag: 0 })
+    @send_stray(at, from)
   }
 
   if @rng.chance(habits.accept) and @table_at(at).accept() is some(connection) {
@@ -487,6 +491,32 @@ test "they hold when the wire is cut in a long handshake, and the peer may reboo
     }))
 
     world.wire.conditions = rough
+  }
+}
+
+test "they hold when a connection outlasts its peer's reboot, and then ends" (seed: Int) {
+  set_time_limit(120s)
+
+  var world = World.new(seed, 1)
+  rough = world.wire.conditions
+  period = world.hosts[0].table.settings.quiet_period()
+  for _ in 0..1000 {
+    habits = [world.draw_habits(true), world.draw_habits(false)].map(drawn => {
+      Habits { ..drawn, reboot: 0.0, flood: 0.0 }
+    })
+
+    // Strays on other ports would move the peer's count on, and its tags would seldom repeat.
+    if world.rng.chance(0.1) { world.send_stray(1, from: world.seats[1].peer) }
+    world.run(step, habits)
+    if world.view(0).state != :established { continue }
+
+    // Host 0 only stays unaware of the reboot if nothing reaches it.
+    world.wire.conditions.loss_chance = 1.0
+    world.maybe_reboot(1, Habits { ..habits[1], reboot: 1.0 })
+    world.run(period, habits.map(drawn => Habits { ..drawn, close: 0.0, abort: 0.0 }))
+    world.wire.conditions = rough
+    world.act(0, Habits { ..habits[0], abort: 1.0 })
+    world.maybe_reboot(0, Habits { ..habits[0], reboot: 1.0 })
   }
 }
 

@@ -2,6 +2,7 @@
 // record's tag may be its opener's, or may be from a connection that outlasted the reboot.
 
 import conntable { Output, Packet, Settings, Table }
+import random
 import ./helpers {
   answer, establish, new_server, new_table, open_from, pass, restart, server_end, store_note,
 }
@@ -49,4 +50,73 @@ test "an opener's own reset stops its confirm, with a stray open before or after
   _ = server.receive(client.abort(connection) else panic("there was a peer"))
   expect server.counts().half_open == 0
   expect answer(edit server, confirm).kind == :reset and server.accept() is none
+}
+
+// Gives the server a few packets, each a stray open or one of those that are still on the wire.
+fn disturb(edit server: Table, edit rng: random.Rng, on_wire: [Packet]) {
+  for _ in 0..rng.below(4) {
+    packet = if rng.chance(0.5) { rng.choice(on_wire) } else { none }
+    _ = server.receive(packet else stray(u64(rng.below(5))))
+  }
+}
+
+// Runs a handshake up to its confirm, and then aborts it. Returns all that the client sent.
+fn give_up(
+  edit client: Table,
+  edit server: Table,
+  edit rng: random.Rng,
+  old_packets: [Packet],
+) -> List<Packet> {
+  (ours, open) = client.connect(5000, server_end)
+  disturb(edit server, edit rng, old_packets)
+  confirm = answer(edit client, answer(edit server, open))
+  disturb(edit server, edit rng, old_packets + [open])
+  reset = client.abort(ours) else panic("there was a peer")
+  _ = server.receive(reset)
+
+  pass(edit server, if rng.chance(0.5) { 0s } else { usual.max_packet_lifetime })
+  disturb(edit server, edit rng, old_packets + [open, reset])
+  expect answer(edit server, confirm).kind == :reset and server.accept() is none
+  [open, confirm, reset]
+}
+
+fn expect_to_connect(
+  edit client: Table,
+  edit server: Table,
+  edit rng: random.Rng,
+  old_packets: [Packet],
+) {
+  (ours, open) = client.connect(5000, server_end)
+  var next = open
+  for _ in 0..2 {
+    disturb(edit server, edit rng, old_packets)
+    output = client.receive(answer(edit server, next))
+    if output.send is some(confirm) { next = confirm }
+  }
+
+  expect client.state(ours) == :established
+  expect server.accept() is not none and server.accept() is none
+}
+
+test "a reset only stops its own attempt, among any strays and old packets" (seed: Int) {
+  var scene = Scene(), rng = random.new(seed), old_packets: List<Packet> = [scene.old_reset]
+  if rng.chance(0.5) {
+    old_packets += give_up(edit scene.client, edit scene.server, edit rng, old_packets)
+    scene.client = restart(edit scene.disk, 1, usual)
+  }
+
+  expect_to_connect(edit scene.client, edit scene.server, edit rng, old_packets)
+}
+
+test "a reset doesn't stop the attempt that has its tag after the client's reboot" (seed: Int) {
+  var client = new_table(1, usual), server = new_server(usual), rng = random.new(seed)
+  ready_at = server.now + usual.quiet_period()
+  _ = give_up(edit client, edit server, edit rng, [])
+  while server.now < ready_at {
+    disturb(edit server, edit rng, [])
+    pass(edit server, 2s)
+  }
+
+  client = new_table(1, usual)
+  expect_to_connect(edit client, edit server, edit rng, [])
 }
