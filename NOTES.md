@@ -14,7 +14,7 @@
 2. Each connection is handed to the application at most once.
 3. A flood of unfinished handshakes never evicts an established connection.
 4. A table's memory is fixed when it's made, and holds a hundred thousand half-open connections and
-   as many recently closed ones.
+   as many recently closed ones. With the default settings it's within 12 MB.
 5. Two ends that open at once get one connection, not two or none.
 6. Closing my direction doesn't close yours, and I'm only told of a clean close if we both closed.
 7. No connection waits forever on a peer that has gone or has forgotten it.
@@ -23,6 +23,8 @@
 9. All of these hold however quickly and often either end restarts, and when a flood uses up a note.
 10. A connect is never still trying after its limit.
 11. One connect's limit changes no other connection's timing.
+12. No packet from an earlier connection ends a later handshake, even if either host reuses its
+    secret. The one exception is a restarted host that meets its last attempt's half-open record.
 
 ## Other rules
 - The protocol is our own, and doesn't talk to TCP. Nothing but the note survives a reboot.
@@ -37,6 +39,9 @@
 - A half-open connection lasts one quiet period from its latest open, or until its opener resets it.
   If it's dropped before its confirm arrives, the opener sees `reset`, and the table doesn't try
   again by itself.
+- A half-open record knows its openers by their tags, and ignores a reset from any other. It has room
+  for two. Once a third has opened it, a reset leaves it in place, and only stops its own sender's
+  confirm, for one packet lifetime. A reset from another sender in that time ends the record.
 - When the acceptance queue or the table is full, a confirm is ignored, and the opener retries.
 - All ports share one acceptance queue. A connection that ends in it is never handed over.
 - Data for a connection that hasn't been accepted is dropped. A close is acknowledged, and reported
@@ -55,8 +60,8 @@
 - Once a tick has reached a connect's limit, packets for its ports are ignored until `next_due` ends
   it. So it's timed out even if its ack is received before that call.
 - A host that restarts and connects on the same ports can meet the half-open record of its last
-  attempt. If that attempt's confirm or reset reaches the record first, the `connect` can end as
-  `reset`.
+  attempt. If that attempt's confirm or reset reaches the record before the new confirm does, the
+  `connect` can end as `reset`.
 - An ordinary table that hasn't given a note has no allowance to count, and wants no note. A
   restarted one has none left, and wants one, until its first report.
 - The note that a table was made from is another table's, so reporting it is refused. A table knows

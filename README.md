@@ -183,13 +183,16 @@ plus twice `max_packet_lifetime`. By then the old packets are gone, and no hands
 offer can still confirm it. Ports rest for the same time after a close, so that a lost last packet
 can be sent again.
 
+A connection can outlast its peer's reboot, and a peer that reuses its secret offers the same tags
+again. So a half-open record also keeps its openers' tags, and no other's reset stops their confirms.
+
 A tag comes from the secret and a count of handshakes. A note has the secret, and a count that its
 table won't pass until a later note is stored. A restarted table counts on from there, so it repeats
 no tag and has nothing to wait for.
 
 Established, half-open and quiet connections each have their own room, which is all taken when the
-table is made. A half-open or quiet one costs 37 bytes. The default of 100,000 of each, with 10,000
-established, takes 8.9 MB. When half-open room runs out, the oldest is dropped.
+table is made. A half-open one costs 57 bytes, and a quiet one 37. The default of 100,000 of each,
+with 10,000 established, takes 10.9 MB. When half-open room runs out, the oldest is dropped.
 
 With every store full, one core of a Xeon takes 100 to 150 ns for an open in a flood, and 30 to
 80 ns for data. To time yours: `stet build test/full_size.stet -o tmp/full_size && tmp/full_size`.
@@ -212,7 +215,10 @@ proved.stet, and rules.stet defines their terms.
   to. Once that has a peer, the packet has the peer's tag too, and the peer never changes.
 - The packets from `data_header`, `receipt_header`, `close` and `abort` have their connection's
   ports and both its tags. An ended connection's handle can't send on, close or abort a later one.
-- A reset with a half-open record's tag ends it for good.
+- Once an opener's reset has reached a half-open record, its confirm isn't queued, so long as that
+  comes within a packet lifetime.
+- If a new half-open record has had only opens, however many, a reset from any other tag doesn't end
+  it or stop their confirms. What further resets do is only tested.
 - A table holds no connection, even a half-open one, until it's ready. An ordinary one isn't until a
   quiet period has passed, and a restarted one isn't until a report succeeds.
 - Resting ports rest for the whole quiet period, and no connection begins on them meanwhile. They
@@ -220,8 +226,7 @@ proved.stet, and rules.stet defines their terms.
   they rest after any other clean close, or after a timeout.
 
 That's as far as one table can go. That the period is long enough to keep old packets out across a
-reboot depends on both hosts and the wire, and is only tested. REVIEWS.md has a case where an old
-reset gets in, after a host reboots with the same secret.
+reboot depends on both hosts and the wire, and is only tested.
 
 **Restarts**
 - Say that a host keeps one note on its disk, only replaces it with the latest, and only reports and
@@ -266,7 +271,8 @@ reset gets in, after a host reboots with the same secret.
 
 **The rest**
 - If the table is ready and finds that it has room, `connect` succeeds on free ports, unless it
-  needs allowance and has none. If it finds room, a good confirm to a listening port is queued.
+  needs allowance and has none. If it finds room, a good confirm to a listening port is queued,
+  unless its sender's reset came first.
 - That a handshake finishes is only tested. So are counting the room, answering an open, taking up
   an offer, and `accept` returning what's queued.
 - Good data reaches an established connection that has been handed over, until its peer closes.
@@ -289,7 +295,7 @@ reset gets in, after a host reboots with the same secret.
   make one connection, that a clean close takes both ends, and that nothing waits forever.
   tests/chaos.tests has a referee watch two hosts, on one pair of ports or three, through loss,
   repeats, stragglers, floods, reboots that reuse their tags, and restarts from notes. It does so
-  for connects with limits too, and through outages that outlast a reboot.
+  for connects with limits too, and through outages and connections that outlast a reboot.
 - The rest of the protocol, its timers, its limits and the order of its queues, against a plain
   version (tests/plain.tests) and simple models.
 - That tags depend on every bit of the secret and of the flow (tests/forging.tests), and the hash

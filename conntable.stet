@@ -7,6 +7,7 @@ pub module
 import ./flow_map { Flow, FlowMap, Slot }
 import ./link { Change, Link }
 import ./note { Count, Note }
+import ./openers { Openers }
 import ./packet { Tag, no_tag }
 import ./settings
 import ./tags { TagSource }
@@ -94,9 +95,13 @@ pub unique type Table {
   links: FlowMap<Link>,  // Its queue is the acceptance queue.
   timers: Timers,        // One for each link, due no later than the link is.
   half_open: TinyRecords,
-  quiet: TinyRecords,  // It has extra room for every link, so that ending one can't fail.
+  openers: List<Openers>,  // One for each half-open record, by its slot.
+  quiet: TinyRecords,      // It has extra room for every link, so that ending one can't fail.
 }
   claim @listening.size == 65_536 / 64
+  claim every flow: Flow {
+    if @half_open.get(flow) is some(kept) { kept.slot < @openers.size }
+  }
   claim @half_open.now == @now
     and @quiet.now == @now
     and @quiet.lifetime == @settings.quiet_period()
@@ -129,6 +134,8 @@ pub unique type Table {
   claim every pub method except [connect, connect_within, accept] { @handed_over_nothing(old self) }
   // Rule 10: nothing moves a connect's limit.
   claim every pub method { @keeps_limits(old self) }
+  // Rule 1: a half-open record forgets no opener, and no reset while its confirm may still come.
+  claim every pub method { @keeps_openers(old self) }
   // A quiet period is never cut short.
   claim every pub method { @keeps_quiet(old self) }
 
@@ -154,6 +161,7 @@ fn empty_table(host: u32, source: TagSource, cover: Cover, settings: Settings) -
     links: FlowMap.new(settings.max_connections, seed, Link.opening(no_tag, 0s, settings)),
     timers: Timers(settings.max_connections),
     half_open: TinyRecords(settings.max_half_open, period, seed),
+    openers: List.filled(settings.max_half_open, Openers(no_tag)),
     quiet: TinyRecords(settings.max_quiet + settings.max_connections, period, seed),
   }
 }
@@ -431,6 +439,8 @@ pub fn Table.receive(edit self, incoming: Packet) -> Output {
   spec is_stranger = not (old self).was_expecting(incoming)
   spec was = (old self).stage(flow_of(incoming), incoming.to_tag)
   spec state = (old @links).get(flow_of(incoming))?.value.state
+  spec is_barred = (old self).bars(incoming, old @now)
+  spec had_heard = (old self).openers_at(flow_of(incoming))
   spec was_unoffered = (old @half_open).get(flow_of(incoming)) is none
 
   claim never allocates
@@ -477,22 +487,48 @@ pub fn Table.receive(edit self, incoming: Packet) -> Output {
     incoming.kind is :open and answer.to == incoming.from and answer.to_tag == incoming.from_tag
   }
 
-  // Rule 1: once a reset has reached a half-open connection, no confirm can complete it.
-  claim if was is :half_open and incoming.kind is :reset and incoming.to.host == @host {
+  // Rule 1: a half-open record heeds whoever it makes its offer to. Once their reset has reached
+  // it, their confirm can't complete it.
+  claim if result.send is some(answer) and answer.kind is :offer and state is none {
+    @heeds(answer.reply(:reset))
+  }
+
+  claim if incoming.kind is :reset and incoming.to.host == @host and (old self).heeds(incoming) {
     @stage(flow_of(incoming), incoming.to_tag) is :over
+      or @bars(incoming, @now + @settings.max_packet_lifetime)
+  }
+
+  // Rule 1: a reset from a tag that never opened a half-open record does its openers no harm.
+  claim every tag: Tag {
+    if incoming.kind is :open
+        and tag != incoming.from_tag
+        and @openers_at(flow_of(incoming)) is some(heard) {
+      heard.is_safe_from(tag, @now)
+        or (had_heard is some(earlier) and not earlier.is_safe_from(tag, @now))
+    }
+  }
+
+  claim if incoming.kind is :reset
+      and was is :half_open
+      and had_heard is some(earlier)
+      and earlier.is_safe_from(incoming.from_tag, @now) {
+    @stage(flow_of(incoming), incoming.to_tag) is :half_open and every tag: Tag {
+      tag == incoming.from_tag or not @bars(Packet { ..incoming, from_tag: tag }, @now)
+    }
   }
 
   // Rule 2: only a confirm puts a connection in the queue, and it uses up its half-open record.
   claim every tag: Tag {
     if @stage(flow_of(incoming), tag) is :queued
         and (old self).stage(flow_of(incoming), tag) is not :queued {
-      incoming.kind is :confirm and tag == incoming.to_tag and was is :half_open
+      incoming.kind is :confirm and tag == incoming.to_tag and was is :half_open and not is_barred
     }
   }
 
   // A good confirm does get in while there's room, and good data does get through.
   claim if was is :half_open
       and incoming.kind is :confirm
+      and not is_barred
       and incoming.to.host == @host
       and @is_listening(incoming.to.port)
       and (old self).has_room()
@@ -545,7 +581,7 @@ pub fn Table.receive(edit self, incoming: Packet) -> Output {
     :open => Output { send: @answer_open(flow, incoming) }
     :confirm => Output { send: @answer_confirm(flow, incoming) }
     :reset => {
-      @withdraw_offer(flow, incoming.to_tag)
+      @withdraw_offer(flow, incoming)
       Output {}
     }
     else => Output { send: reset_for(incoming) }
@@ -652,7 +688,7 @@ fn Table.release(edit self, slot: Slot, quiet_tag: Tag?) {
   claim @links.get(released) is none and @leaves_others_alone(old self, released)
   claim @quiet.get(released)?.since == if quiet_tag is none { none } else { some(@now) }
 
-  if quiet_tag is some(tag) { @quiet.add(@links.flow_at(slot), tag) }
+  if quiet_tag is some(tag) { _ = @quiet.add(@links.flow_at(slot), tag) }
   if @links.at(slot).is_queued { @links.dequeue(slot) }
   @timers.remove(slot)
   @links.remove(slot)
@@ -679,7 +715,7 @@ fn Table.answer_stranger(self, slot: Slot, incoming: Packet) -> Packet? {
   if held.state is :confirming { none } else { @packet_from(slot, :probe) }
 }
 
-// A half-open record keeps nothing from an open, so an old open can't disturb a new handshake.
+// A half-open record makes its offer to any open, so an old open can't disturb a new handshake.
 // It never resends its offer either, which would multiply a flood of opens with forged senders.
 fn Table.answer_open(edit self, flow: Flow, open: Packet) -> Packet? {
   proved require @is_ready() and @links.get(flow) is none and @quiet.get(flow) is none
@@ -688,6 +724,7 @@ fn Table.answer_open(edit self, flow: Flow, open: Packet) -> Packet? {
 
   if @half_open.find(flow) is some(slot) {
     @half_open.renew(slot)
+    @openers[slot].hear_open(open.from_tag)
     return offer(open, @half_open.tag_at(slot))
   }
 
@@ -695,7 +732,8 @@ fn Table.answer_open(edit self, flow: Flow, open: Packet) -> Packet? {
 
   if @half_open.is_full() { @half_open.remove_oldest() }
   tag = @tags.issue(flow)
-  @half_open.add(flow, tag)
+  slot = @half_open.add(flow, tag)
+  @openers[slot] = Openers(open.from_tag)
   offer(open, tag)
 }
 
@@ -706,6 +744,7 @@ fn Table.answer_confirm(edit self, flow: Flow, confirm: Packet) -> Packet? {
 
   slot = @half_open.find(flow) else return confirm.reply(:reset)
   if @half_open.tag_at(slot) != confirm.to_tag { return confirm.reply(:reset) }
+  if @openers[slot].barred(@now) == confirm.from_tag { return confirm.reply(:reset) }
   if not @is_listening(flow.local_port) {
     @half_open.remove(slot)
     return confirm.reply(:reset)
@@ -719,12 +758,12 @@ fn Table.answer_confirm(edit self, flow: Flow, confirm: Packet) -> Packet? {
   confirm.reply(:ack)
 }
 
-// The peer took up our offer and then gave up. Its confirm may still be on the way, and mustn't
-// find the record.
-fn Table.withdraw_offer(edit self, flow: Flow, tag: Tag) {
-  if @half_open.find(flow) is some(slot) and @half_open.tag_at(slot) == tag {
-    @half_open.remove(slot)
-  }
+// If the peer took up our offer and then gave up, its confirm may still be on the way, and mustn't
+// get in.
+fn Table.withdraw_offer(edit self, flow: Flow, reset: Packet) {
+  slot = @half_open.find(flow) else return
+  if @half_open.tag_at(slot) != reset.to_tag { return }
+  if @openers[slot].hear_reset(reset.from_tag, @now, @settings) { @half_open.remove(slot) }
 }
 
 fn Table.take_half_open(edit self, flow: Flow) -> Tag? {

@@ -1,5 +1,7 @@
 // Tests that need to see inside the table, and a view of its stores for those in tests/.
 
+import sim
+
 pub type Holding = nothing | half_open | connection
 
 pub fn holding(table: Table, local_port: u16, peer: Endpoint) -> Holding {
@@ -20,6 +22,12 @@ test "each store's hash is seeded from the secret" (secret: [u8; 16]) {
   seed = tags.hash_seed(secret)
   expect flow_map.seed_of(table.links) == seed
   expect tiny.seed_of(table.half_open) == seed and tiny.seed_of(table.quiet) == seed
+}
+
+test "the default table takes no more than 12 MB" {
+  settings = Settings { max_packet_lifetime: 2s }
+  bytes = sim.bytes_allocated(() => { _ = Table(1, [1; 16], settings).counts() })
+  expect bytes <= 12_000_000
 }
 
 test "a note that leaves no room to count is refused, and the last that does works" {

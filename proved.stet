@@ -3,6 +3,7 @@
 
 import ./conntable { Connection, Endpoint, Packet, Settings, Table, note_size }
 import ./note { Note }
+import ./packet { Tag }
 
 // Every call that can change a table.
 pub type Call =
@@ -22,6 +23,10 @@ pub type Call =
 // Makes a call, and returns the connection that it hands to the application, if it does.
 fn make(edit table: Table, call: Call) -> Connection? {
   claim table.only_went_forward(old table) and table.keeps_limits(old table)
+  claim table.keeps_openers(old table)
+    and table.now >= old table.now
+    and table.settings == old table.settings
+    and table.host == old table.host
   claim if result is some(handed) {
     (old table).stage(handed.flow, handed.tag) is :unborn | :half_open | :queued
       and table.stage(handed.flow, handed.tag) is :handed_over
@@ -54,6 +59,10 @@ fn make(edit table: Table, call: Call) -> Connection? {
 
 fn make_all(edit table: Table, calls: [Call]) {
   claim table.only_went_forward(old table) and table.keeps_limits(old table)
+  claim table.keeps_openers(old table)
+    and table.now >= old table.now
+    and table.settings == old table.settings
+    and table.host == old table.host
 
   for call in calls { _ = make(edit table, call) }
 }
@@ -89,6 +98,53 @@ pub fn keeps_old_packets_out(
 
   output = table.receive(packet)
   not is_for_earlier or (output.event is none and output.deliver_to is none)
+}
+
+// Any opens make a half-open record. A reset from some other tag doesn't end it, or bar an opener.
+pub fn outlasts_an_old_reset(edit table: Table, reset: Packet, openers: [Tag]) -> ProofOnly<Bool> {
+  claim result
+
+  if reset.kind is not :reset or openers.has(reset.from_tag) { return proof_only(true) }
+  spec flow = conntable.flow_of(reset)
+  spec is_new = table.openers_at(flow) is none
+  for tag in openers {
+    invariant if is_new and table.openers_at(flow) is some(heard) {
+      heard.is_safe_from(reset.from_tag, table.now)
+    }
+
+    _ = table.receive(Packet { ..reset, kind: :open, from_tag: tag })
+  }
+
+  spec is_offered = table.stage(flow, reset.to_tag) is :half_open
+  _ = table.receive(reset)
+  proof_only(
+    not (is_new and is_offered)
+      or (table.stage(flow, reset.to_tag) is :half_open
+        and every tag in openers { not table.bars(Packet { ..reset, from_tag: tag }, table.now) })
+  )
+}
+
+// An opener that has had an offer resets it. A confirm that the reset has overtaken isn't queued.
+pub fn stops_a_confirm_that_was_reset(
+  edit table: Table,
+  open: Packet,
+  before: [Call],
+  afterward: [Call],
+) -> ProofOnly<Bool> {
+  claim result
+
+  offer = table.receive(open).send else return proof_only(true)
+  spec flow = conntable.flow_of(open)
+  spec is_offered = offer.kind is :offer and table.stage(flow, offer.from_tag) is :half_open
+  make_all(edit table, before)
+  _ = table.receive(offer.reply(:reset))
+  last_arrival = table.now + table.settings.max_packet_lifetime
+  make_all(edit table, afterward)
+  if table.now > last_arrival { return proof_only(true) }
+
+  spec was_queued = table.stage(flow, offer.from_tag) is :queued
+  _ = table.receive(offer.reply(:confirm))
+  proof_only(not is_offered or was_queued or table.stage(flow, offer.from_tag) is not :queued)
 }
 
 // Once its limit has passed and nothing more is due, a connect is connected or has ended.

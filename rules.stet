@@ -139,6 +139,38 @@ internal spec fn Table.keeps_limits(self, before: Table) -> Bool {
   }
 }
 
+internal spec fn Table.openers_at(self, flow: Flow) -> Openers? {
+  @openers.get((try @half_open.get(flow)).slot)
+}
+
+// Whether the half-open record that a packet is sent to would heed its sender's reset.
+internal spec fn Table.heeds(self, incoming: Packet) -> Bool {
+  @stage(flow_of(incoming), incoming.to_tag) is :half_open
+    and @openers_at(flow_of(incoming)) is some(heard)
+    and heard.may_have(incoming.from_tag)
+}
+
+// Whether the half-open record that a packet is sent to bars its sender, up to a given time.
+internal spec fn Table.bars(self, incoming: Packet, until: Duration) -> Bool {
+  @stage(flow_of(incoming), incoming.to_tag) is :half_open
+    and @openers_at(flow_of(incoming)) is some(heard)
+    and heard.barred(until) == incoming.from_tag
+}
+
+// Whether each half-open record that's left heeds all that it did, and lifts no bar early.
+internal spec fn Table.keeps_openers(self, before: Table) -> Bool {
+  every incoming: Packet {
+    if @stage(flow_of(incoming), incoming.to_tag) is :half_open {
+      (if before.heeds(incoming) { @heeds(incoming) }) and every until: Duration {
+        if before.bars(incoming, until)
+            and @now <= until <= before.now + @settings.max_packet_lifetime {
+          @bars(incoming, until)
+        }
+      }
+    }
+  }
+}
+
 // Whether each quiet record is still there, unless its whole period has passed.
 spec fn Table.keeps_quiet(self, before: Table) -> Bool {
   every flow: Flow {

@@ -32,11 +32,12 @@ pub type TinyRecords {
   claim every pub method except [advance] { @now == old @now }
 
 // What a record stands for.
-pub data Kept { tag: Tag, since: Duration }
+pub data Kept { slot: Slot, tag: Tag, since: Duration }
 
 pub spec fn TinyRecords.get(self, flow: Flow) -> Kept? {
-  record = (try @records.get(flow)).value
-  Kept { tag: whole_tag(record.tag_high, record.tag_low), since: record.born }
+  held = try @records.get(flow)
+  record = held.value
+  Kept { slot: held.slot, tag: whole_tag(record.tag_high, record.tag_low), since: record.born }
 }
 
 spec fn whole_tag(high: u32, low: u32) -> Tag { u64(high) * (1 << 32) + low }
@@ -69,7 +70,7 @@ pub fn TinyRecords.count(self) -> Size { @records.size }
 pub fn TinyRecords.is_full(self) -> Bool { @records.is_full() }
 
 pub fn TinyRecords.find(self, flow: Flow) -> Slot? {
-  claim (result is none) == (@get(flow) is none)
+  claim result == @get(flow)?.slot
   claim if result is some(slot) { @flow_in(slot) == flow }
 
   @records.find(flow)
@@ -82,12 +83,13 @@ pub fn TinyRecords.tag_at(self, slot: Slot) -> Tag {
   (u64(record.tag_high) << 32) | u64(record.tag_low)
 }
 
-// Adds a record for a flow that has none.
-pub fn TinyRecords.add(edit self, flow: Flow, tag: Tag) {
+// Adds a record for a flow that has none. It keeps its slot, which is less than the capacity.
+pub fn TinyRecords.add(edit self, flow: Flow, tag: Tag) -> Slot {
   require not @is_full()
   proved require @get(flow) is none
 
-  claim @get(flow) == Kept { tag, since: @now } and @differs_only_at(old self, flow)
+  claim every other: Flow { (old self).get(other)?.slot != result }
+  claim @get(flow) == Kept { slot: result, tag, since: @now } and @differs_only_at(old self, flow)
 
   record = Record {
     tag_high: u32(tag >> 32),
@@ -96,7 +98,9 @@ pub fn TinyRecords.add(edit self, flow: Flow, tag: Tag) {
     born: @now,
   }
 
-  @records.enqueue(@records.add(flow, record))
+  slot = @records.add(flow, record)
+  @records.enqueue(slot)
+  slot
 }
 
 // Starts a record's lifetime again, which also makes it the newest.
@@ -106,6 +110,7 @@ pub fn TinyRecords.renew(edit self, slot: Slot) {
   claim @flow_in(slot) == (old self).flow_in(slot)
   claim if @flow_in(slot) is some(flow) {
     @get(flow)?.tag == (old self).get(flow)?.tag
+      and @get(flow)?.slot == slot
       and @get(flow)?.since == @now
       and @differs_only_at(old self, flow)
   }

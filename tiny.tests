@@ -8,7 +8,7 @@ fn TinyRecords.ports(self) -> List<u16> {
 
 test "a record keeps its whole tag" (tag: Tag) {
   var records = TinyRecords.new(1, 1s, [1, 2])
-  records.add(flow_to(1), tag)
+  _ = records.add(flow_to(1), tag)
   expect records.find(flow_to(1)).map(slot => records.tag_at(slot)) == tag
 }
 
@@ -16,9 +16,9 @@ test "a record lasts its whole lifetime, even as the 32-bit clock wraps around" 
   var records = TinyRecords.new(3, 1s, [1, 2])
   start = each(0s, 999us, Duration.from_ms((1 << 32) - 500), Duration.from_ms(1 << 32))
   records.advance(start)
-  records.add(flow_to(1), 7)
+  _ = records.add(flow_to(1), 7)
   records.advance(start + 600ms)
-  records.add(flow_to(2), 8)
+  _ = records.add(flow_to(2), 8)
   records.advance(start + 1s)
   expect records.ports() == [1, 2]
   records.advance(start + 1001ms)
@@ -27,14 +27,14 @@ test "a record lasts its whole lifetime, even as the 32-bit clock wraps around" 
 
 test "a jump of exactly 2^32 ms doesn't look like no time at all" {
   var records = TinyRecords.new(3, longest_lifetime, [1, 2])
-  records.add(flow_to(1), 7)
+  _ = records.add(flow_to(1), 7)
   records.advance(Duration.from_ms(1 << 32))
   expect records.count() == 0
 }
 
 test "a renewed record is the last to go" {
   var records = TinyRecords.new(3, 1s, [1, 2])
-  for port in u16(1)..=3 { records.add(flow_to(port), 7) }
+  for port in u16(1)..=3 { _ = records.add(flow_to(port), 7) }
   records.advance(500ms)
   records.renew(records.find(flow_to(1)) else panic("it was just added"))
   records.remove_oldest()
@@ -47,7 +47,7 @@ test "rounding to milliseconds never cuts a lifetime short, and adds less than t
   (start, lifetime) = (each(0us, 1us, 500us, 999us), each(1us, 999us, 1ms, 1001us, 1999us))
   var records = TinyRecords.new(1, lifetime, [1, 2])
   records.advance(start)
-  records.add(flow_to(1), 7)
+  _ = records.add(flow_to(1), 7)
   records.advance(start + lifetime)
   expect records.ports() == [1]
   records.advance(start + lifetime + 1999us)

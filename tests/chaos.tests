@@ -203,7 +203,7 @@ fn World.judge_arrival(edit self, at: Int, marked: Marked, before: View, output:
   after = @view(at)
   if @seats[at].end is none { @observe(at) }
 
-  // Any open may make a half-open record, since that keeps nothing from it.
+  // Any open may make a half-open record, since that pairs with nobody.
   is_new_offer =
     marked.packet.kind is :open and (before.holding, after.holding) == (:nothing, :half_open)
 

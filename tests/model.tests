@@ -185,7 +185,19 @@ test "they agree too when connects have limits" (seed: Int, secret: [u8; 16], ke
   compare(seed, secret, keeps_notes, [0s, 1ms, 3ms, 30ms, 100ms, 130ms, 400ms, 1h, 1h + 1us])
 }
 
-fn compare(seed: Int, secret: [u8; 16], keeps_notes: Bool, limits: [Duration] = []) {
+test "they agree too when many tags open and reset the same ports" (seed: Int, secret: [u8; 16]) {
+  set_time_limit(120s)
+
+  compare(seed, secret, keeps_notes: false, limits: [400ms], has_crowds: true)
+}
+
+fn compare(
+  seed: Int,
+  secret: [u8; 16],
+  keeps_notes: Bool,
+  limits: [Duration] = [],
+  has_crowds: Bool = false,
+) {
   var rng = random.new(seed)
   var pair = Pair { table: Table(99, secret, settings), model: Plain { settings } }
   for _ in 0..2000 {
@@ -204,6 +216,23 @@ fn compare(seed: Int, secret: [u8; 16], keeps_notes: Bool, limits: [Duration] = 
       74..=85 => pair.end(peer, rng.chance(0.1))
       86..=88 => pair.listen(local_port(peer), rng.chance(0.9))
       else => pair.pass(rng.below(if rng.chance(0.1) { 150 } else { 8 }) * 1ms)
+    }
+
+    while has_crowds and rng.chance(0.7) {
+      kinds: [Kind; 5] = [
+        :open,
+        :open,
+        :reset,
+        :reset,
+        if rng.chance(0.5) { :confirm } else { :offer },
+      ]
+      crowded = u32(rng.below(2))
+      pair.receive(
+        crowded,
+        kinds[rng.below(kinds.size)],
+        u64(2 + rng.below(4)),
+        pair.last_tags[crowded],
+      )
     }
 
     if keeps_notes {

@@ -52,6 +52,19 @@ test "an opener's own reset stops its confirm, with a stray open before or after
   expect answer(edit server, confirm).kind == :reset and server.accept() is none
 }
 
+test "after several strays, a record that two tags have reset is gone, whoever has met it" {
+  var scene = Scene()
+  for tag in u64(1)..=2 { _ = scene.server.receive(stray(tag)) }
+  (first, _) = helpers.begin(edit scene.client, edit scene.server)
+  _ = scene.server.receive(scene.client.abort(first) else panic("there was a peer"))
+  scene.client = restart(edit scene.disk, 1, usual)
+  (second, confirm) = helpers.begin(edit scene.client, edit scene.server)
+  expect confirm.to_tag == scene.old_reset.to_tag
+  _ = scene.server.receive(scene.old_reset)
+  expect scene.client.receive(answer(edit scene.server, confirm)).event == :ended(second, :reset)
+  _ = establish(edit scene.client, edit scene.server)
+}
+
 // Gives the server a few packets, each a stray open or one of those that are still on the wire.
 fn disturb(edit server: Table, edit rng: random.Rng, on_wire: [Packet]) {
   for _ in 0..rng.below(4) {
@@ -101,7 +114,8 @@ fn expect_to_connect(
 test "a reset only stops its own attempt, among any strays and old packets" (seed: Int) {
   var scene = Scene(), rng = random.new(seed), old_packets: List<Packet> = [scene.old_reset]
   if rng.chance(0.5) {
-    old_packets += give_up(edit scene.client, edit scene.server, edit rng, old_packets)
+    // The next attempt may meet this one's record, and is then only safe from this one's packets.
+    old_packets = give_up(edit scene.client, edit scene.server, edit rng, old_packets)
     scene.client = restart(edit scene.disk, 1, usual)
   }
 

@@ -11,7 +11,13 @@ pub type News = connected | peer_closed | closed | refused | reset | timed_out
 // What a call did. `send` is the kind, our tag and the peer's.
 pub data Did { send: (Kind, u64, u64)? = none, news: News? = none, delivers: Bool = false }
 
-pub data Tiny { peer: u32, tag: u64, since: Duration }
+pub data Tiny {
+  peer: u32,
+  tag: u64,
+  since: Duration,
+  openers: Set<u64> = Set(),           // Every tag that it has made its offer to.
+  resets: List<(u64, Duration)> = [],  // Who has reset it since there were over two, and when.
+}
 
 pub data Full {
   peer: u32,
@@ -248,20 +254,25 @@ pub fn Plain.receive(
   }
 
   if not @is_ready() { return reset }
-  known = @half_open.first_where(tiny => tiny.peer == peer)?.tag
+  record = @half_open.first_where(tiny => tiny.peer == peer)
+  known = record?.tag
   is_listening = @listening.has(local_port(peer))
   if kind is :open {
     if not is_listening { return Did { send: (:refuse, ours, theirs) } }
     if known is none and @left() == 0 { return Did {} }
     if known is none { @begun += 1 }
+    var renewed = record else Tiny { peer, tag: new_tag, since: @now }
+    renewed.since = @now
+    renewed.openers.add(theirs)
     @half_open.retain(tiny => tiny.peer != peer)
-    @half_open.push(Tiny { peer, tag: known else new_tag, since: @now })
+    @half_open.push(renewed)
     if @half_open.size > @settings.max_half_open { _ = @half_open.remove(0) }
     return Did { send: (:offer, known else new_tag, theirs) }
   }
 
-  if kind is :reset and known == ours { @half_open.retain(tiny => tiny.peer != peer) }
+  if kind is :reset and known == ours { @reset_half_open(peer, theirs) }
   if kind != :confirm or known != ours { return reset }
+  if record is some(tiny) and @resetters(tiny).has(theirs) { return reset }
   is_crowded = not @has_room() or @full.count(full => not full.is_handed_over) >= @settings.backlog
   if is_listening and is_crowded { return Did {} }
   @half_open.retain(tiny => tiny.peer != peer)
@@ -277,6 +288,24 @@ pub fn Plain.receive(
   })
 
   Did { send: (:ack, ours, theirs) }
+}
+
+// Who has reset a half-open record within a packet's lifetime.
+fn Plain.resetters(self, tiny: Tiny) -> Set<u64> {
+  recent = tiny.resets.filter(((_, heard)) => @now - heard <= @settings.max_packet_lifetime)
+  Set.of(recent.map(((sender, _)) => sender))
+}
+
+fn Plain.reset_half_open(edit self, peer: u32, sender: u64) {
+  at = @half_open.find_where(tiny => tiny.peer == peer) else return
+  is_over = if @half_open[at].openers.size <= 2 {
+    @half_open[at].openers.has(sender)
+  } else {
+    @half_open[at].resets.push((sender, @now))
+    @resetters(@half_open[at]).size > 1
+  }
+
+  if is_over { _ = @half_open.remove(at) }
 }
 
 fn Plain.advance(edit self, at: Int, kind: Kind, theirs: u64) -> Did {
