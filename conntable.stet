@@ -571,6 +571,9 @@ pub fn Table.receive(edit self, incoming: Packet) -> Output {
     return Output { send: @answer_stranger(slot, incoming) }
   }
 
+  // A flood mostly waits for memory, so an open waits for both stores at once.
+  if incoming.kind is :open { @half_open.prefetch(flow) }
+
   if @quiet.find(flow) is some(slot) {
     return Output { send: answer_quietly(@quiet.tag_at(slot), incoming) }
   }
@@ -723,8 +726,8 @@ fn Table.answer_open(edit self, flow: Flow, open: Packet) -> Packet? {
   if not @is_listening(flow.local_port) { return open.reply(:refuse) }
 
   if @half_open.find(flow) is some(slot) {
-    @half_open.renew(slot)
     @openers[slot].hear_open(open.from_tag)
+    @half_open.renew(slot)
     return offer(open, @half_open.tag_at(slot))
   }
 

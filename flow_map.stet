@@ -191,6 +191,9 @@ pub fn FlowMap.remove(edit self, slot: Slot) {
   @size -= 1
 }
 
+// Starts to load the part of the index that finding, adding or removing a flow will need.
+pub fn FlowMap.prefetch(self, flow: Flow) { @index.prefetch(@hash(flow)) }
+
 pub fn FlowMap.first_queued(self) -> Slot? {
   claim if result is some(slot) { @is_live(slot) and @is_queued(slot) }
 

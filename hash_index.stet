@@ -67,6 +67,14 @@ pub fn HashIndex.find(self, hash: u64, is_wanted: fn(u32) -> Bool) -> u32? {
   @cells[try @find_cell(hash, is_wanted)]
 }
 
+// Starts to load the group that a later call with this hash will look in first.
+pub fn HashIndex.prefetch(self, hash: u64) {
+  group = @home(hash)
+  @marks.prefetch(group)
+  @spills.prefetch(group)
+  @cells.prefetch(group * group_size)
+}
+
 // The caller has to keep within the capacity.
 pub fn HashIndex.add(edit self, hash: u64, slot: u32) {
   proved require @hash_of(slot) is none

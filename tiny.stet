@@ -69,6 +69,8 @@ pub fn TinyRecords.count(self) -> Size { @records.size }
 
 pub fn TinyRecords.is_full(self) -> Bool { @records.is_full() }
 
+pub fn TinyRecords.prefetch(self, flow: Flow) { @records.prefetch(flow) }
+
 pub fn TinyRecords.find(self, flow: Flow) -> Slot? {
   claim result == @get(flow)?.slot
   claim if result is some(slot) { @flow_in(slot) == flow }
@@ -138,6 +140,9 @@ pub fn TinyRecords.remove_oldest(edit self) {
   claim every flow: Flow { @get(flow) is none or @get(flow) == (old self).get(flow) }
 
   @remove(@records.first_queued() else panic("every record is in the queue"))
+
+  // In a flood, the next open will push out another.
+  if @records.first_queued() is some(next) { @records.prefetch(@records.flow_at(next)) }
 }
 
 // Moves the clock forward, and forgets the records that are older than their lifetime.
