@@ -295,3 +295,38 @@ test "an ack just before the limit is in time, and so is one before next_due wit
   pass(edit client, if has_limit { 1s - 1us } else { usual.timeout })
   expect client.receive(ack).event == :connected(ours)
 }
+
+test "a stalled connect with no limit doesn't make a second connection at a rebooted peer" {
+  var client = new_table(1, usual), server = new_server(usual)
+  (ours, confirm) = helpers.begin(edit client, edit server)
+  _ = server.receive(confirm)
+  _ = accepted(edit server)
+
+  server = new_table(2, usual)
+  (theirs, open) = server.connect(80, client_end)
+  pass(edit client, 14s)
+  expect open.from_tag == confirm.to_tag and client.receive(open) == Output {}
+
+  last = client.next_due() else panic("it's due")
+  expect last.event == :ended(ours, :timed_out) and server.receive(sent(last)) == Output {}
+  var run = Run { client: server, server: client }
+  run.until(20s)
+  expect run.events == [(10_000, :ended(theirs, :timed_out))]
+}
+
+test "with no limit, an ack is too late once a tick has reached the timeout" {
+  var client = new_table(1, usual), server = new_server(usual)
+  (ours, _) = helpers.begin(edit client, edit server)
+  (at, retry) = run_alone(edit client, 9400ms).last() else panic("it retries")
+  ack = answer(edit server, sent(retry))
+  is_late = each(false, true)
+  pass(edit client, if is_late { 10s - at } else { 9999ms - at })
+  output = client.receive(ack)
+  if is_late {
+    last = client.next_due() else panic("it's due")
+    expect output == Output {} and last.event == :ended(ours, :timed_out)
+    expect sent(last).kind == :reset
+  } else {
+    expect output.event == :connected(ours) and client.next_due() is none
+  }
+}
