@@ -212,7 +212,8 @@ pub fn Table.connect(edit self, local_port: u16, peer: Endpoint) -> (Connection,
   claim @leaves_others_alone(old self, wanted)
   claim succeeds == (old self).can_connect(wanted)
   claim if succeeds {
-    @has_just_opened(old self, wanted, result.0, result.1) and @limit_at(wanted) is none
+    @has_just_opened(old self, wanted, result.0, result.1)
+      and @limit_at(wanted) == @now + @settings.timeout
   } else {
     identical(self, old self)
   }

@@ -64,7 +64,7 @@ pub type Link {
   }
 
 pub spec fn Link.limit_at(self) -> Duration? {
-  if @has_limit { @wait?.give_up_at } else { none }
+  if @is_connecting() { @wait?.give_up_at } else { none }
 }
 
 // A limit stands in for the timeout, in the handshake alone.

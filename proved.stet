@@ -152,15 +152,20 @@ pub fn stops_trying_by_its_limit(
   edit table: Table,
   port: u16,
   peer: Endpoint,
-  limit: Duration,
+  limit: Duration?,
   during: [Call],
 ) -> Bool {
   claim result
 
-  called_at = table.now
-  (connection, _) = table.connect_within(port, peer, limit) catch _ { return true }
+  limit_at = table.now + (limit else table.settings.timeout)
+  (connection, _) = if limit is some(time) {
+    table.connect_within(port, peer, time) catch _ { return true }
+  } else {
+    table.connect(port, peer) catch _ { return true }
+  }
+
   make_all(edit table, during)
-  if table.now < called_at + limit or table.next_due() is not none { return true }
+  if table.now < limit_at or table.next_due() is not none { return true }
   table.state(connection) is not some(:opening | :confirming)
 }
 

@@ -117,7 +117,7 @@ spec fn Table.has_just_opened(
     and @tags.issued == before.tags.issued + Int(before.half_open.get(flow) is none)
 }
 
-// When a flow's handshake reaches its own limit, if it has one.
+// When a flow's connect reaches its limit, if it's still trying. A plain one's is the timeout.
 internal spec fn Table.limit_at(self, flow: Flow) -> Duration? {
   (try @links.get(flow)).value.limit_at()
 }

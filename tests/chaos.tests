@@ -41,7 +41,7 @@ type End {
   last_crash: Int,  // Packets before this serial were sent before a crash that came before it.
   is_live: Bool = true,
   has_closed: Bool = false,
-  limit_at: Duration? = none,      // When its own limit is reached, until it's connected.
+  limit_at: Duration? = none,      // When its connect times out, until it's connected.
   resets_heard: List<EndId> = [],  // The ends whose last word has reached this one.
 }
 
@@ -55,9 +55,10 @@ type Marked {
 type Host {
   table: Table,
   booted_at: Duration = 0s,
-  first_serial: Int = 0,                        // Packets before this were sent before it booted.
+  first_serial: Int = 0,  // Packets before this were sent before it booted.
   notes: List<[u8; conntable.note_size]> = [],  // The last one reported, and those taken since.
-  inherited: Int = 0,                           // How many of those are from earlier tables.
+  wakes_at: Duration = 0s,  // It makes no call before then, and its packets are lost.
+  inherited: Int = 0,  // How many of those are from earlier tables.
 }
 
 // One host's side of a pair of ports. Seat n faces seat n ^ 1.
@@ -80,7 +81,8 @@ type World {
   now: Duration = 0s,
   packets_sent: Int = 0,
   clean_closes: Int = 0,
-  limits: List<Duration> = [],  // What most connects choose their limit from, if there are any.
+  receives_first: Bool = false,  // Whether hosts take packets before they ask what's due.
+  limits: List<Duration> = [],   // What most connects choose their limit from, if there are any.
 }
 
 // How often each host does each thing, as a chance per step.
@@ -126,6 +128,8 @@ fn World.new(seed: Int, pairs: Int) -> World {
 }
 
 fn World.table_at(self, at: Int) -> edit Table { @hosts[at % 2].table }
+
+fn World.is_stalled(self, side: Int) -> Bool { @now < @hosts[side].wakes_at }
 
 fn World.find_seat(self, local: Endpoint, peer: Endpoint) -> Int? {
   @seats.find_where(seat => seat.local == local and seat.peer == peer)
@@ -180,7 +184,7 @@ fn World.observe_host(edit self, side: Int) {
 
 fn World.deliver(edit self, marked: Marked) {
   side = Int(marked.packet.to.host)
-  if side > 1 { return }
+  if side > 1 or @is_stalled(side) { return }
 
   addressee = @find_seat(marked.packet.to, marked.packet.from)
   views = List.filled_by(@seats.size, at => @view(at))
@@ -362,7 +366,7 @@ fn World.act(edit self, at: Int, habits: Habits) {
     end = @seats[at].end else panic("it has just connected")
     @ends[end].oldest_peer = @seats[at ^ 1].end else @ends.size
     @ends[end].last_crash = @last_crash()
-    @ends[end].limit_at = limit.map(time => @now + time)
+    @ends[end].limit_at = @now + (limit else @table_at(at).settings.timeout)
     @send(open)
   }
 }
@@ -383,22 +387,31 @@ fn World.use(edit self, at: Int, connection: Connection, habits: Habits) {
   }
 }
 
+fn World.run_timers(edit self, side: Int) {
+  while @hosts[side].table.next_due() is some(output) { @carry_out(side, output) }
+}
+
 fn World.run(edit self, time: Duration, habits: [Habits]) {
   for _ in 0..time / step {
     @now += step
     for side in 0..2 {
+      if @is_stalled(side) { continue }
       @hosts[side].table.tick(@now - @hosts[side].booted_at)
       @observe_host(side)
-      while @hosts[side].table.next_due() is some(output) { @carry_out(side, output) }
+      if not @receives_first { @run_timers(side) }
     }
 
     while @wire.next(@now) is some(marked) { @deliver(marked) }
     for side in 0..2 {
+      if @is_stalled(side) { continue }
+      if @receives_first { @run_timers(side) }
       @maybe_reboot(side, habits[side])
       @keep_notes(side, habits[side])
     }
 
-    for at in 0..@seats.size { @act(at, habits[at % 2]) }
+    for at in 0..@seats.size {
+      if not @is_stalled(at % 2) { @act(at, habits[at % 2]) }
+    }
   }
 }
 
@@ -491,6 +504,27 @@ test "they hold when the wire is cut in a long handshake, and the peer may reboo
     }))
 
     world.wire.conditions = rough
+  }
+}
+
+test "they hold when a connect stalls, and receives before it asks what's due" (seed: Int) {
+  set_time_limit(120s)
+
+  var world = World { ..World.new(seed, 1), receives_first: true, limits: [300ms, 3s] }
+  if world.rng.chance(0.5) { world.limits.clear() }
+  period = world.hosts[0].table.settings.quiet_period()
+  for _ in 0..1000 {
+    habits = [world.draw_habits(false), world.draw_habits(false)].map(drawn => {
+      Habits { ..drawn, reboot: 0.0 }
+    })
+
+    world.run(step, habits)
+    if world.view(0).state is not some(:opening | :confirming) or world.rng.chance(0.9) { continue }
+    stall = world.rng.below(2 * (period / step)) * step
+    world.hosts[0].wakes_at = world.now + stall
+    world.run(world.rng.below(3) * step, habits)
+    world.maybe_reboot(1, Habits { ..habits[1], reboot: 0.8 })
+    world.run(stall, habits)
   }
 }
 
