@@ -21,10 +21,12 @@
 8. Wherever a crash falls, even between storing a restart note and reporting it, no packet from
    before it is accepted into a connection begun after it.
 9. All of these hold however quickly and often either end restarts, and when a flood uses up a note.
-10. A connect is never still trying after its limit.
+10. A connect is never still trying after its limit. For a plain `connect`, that's the `timeout`.
 11. One connect's limit changes no other connection's timing.
 12. No packet from an earlier connection ends a later handshake, even if either host reuses its
     secret. The one exception is a restarted host that meets its last attempt's half-open record.
+13. One connect makes at most one connection at its peer, however long the caller stalls, and in
+    whatever order it makes its calls after a tick.
 
 ## Other rules
 - The protocol is our own, and doesn't talk to TCP. Nothing but the note survives a reboot.
@@ -57,8 +59,6 @@
   one packet lifetime, and retries.
 - A limit is given by a call of its own, with an error type of its own, so that `connect` and
   `ConnectError` stay as programs know them. It needn't be a whole number of milliseconds.
-- Once a tick has reached a connect's limit, packets for its ports are ignored until `next_due` ends
-  it. So it's timed out even if its ack is received before that call.
 - A host that restarts and connects on the same ports can meet the half-open record of its last
   attempt. If that attempt's confirm or reset reaches the record before the new confirm does, the
   `connect` can end as `reset`.

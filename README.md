@@ -58,6 +58,9 @@ Any other limit fails with `BadLimit`, ahead of `connect`'s errors. The limit co
 and a connect that isn't connected by then ends as `timed_out`. Once it's connected, closes and
 probes go by `timeout`.
 
+Once a tick has reached a connect's limit, or a plain one's `timeout`, packets for its ports are
+ignored until `next_due` ends it. So it times out even if you receive its ack before that call.
+
 However long its limit, a connect only confirms an offer for one `timeout`, since that's all that a
 rebooted peer waits out. It's then silent for one packet lifetime, and probes until its limit. If
 the peer answers, it's connected when the peer has the connection, and `reset` when it hasn't.
@@ -259,7 +262,7 @@ reboot depends on both hosts and the wire, and is only tested.
 - It's only tested that timers are set to the right times, and that `next_due` gives the right
   events: a timeout as `timed_out` and never `closed`, and a peer's close from before `accept`.
 
-**A connect's limit**
+**A connect's limit,** which for a plain `connect` is the `timeout`
 - Once its limit has passed and `next_due` has returned none, a connect is connected or has ended.
   From the tick that reaches the limit, no packet changes one that's still trying or gets an answer
   from it, and `next_due` sends nothing for it but a reset.
@@ -295,7 +298,8 @@ reboot depends on both hosts and the wire, and is only tested.
   make one connection, that a clean close takes both ends, and that nothing waits forever.
   tests/chaos.tests has a referee watch two hosts, on one pair of ports or three, through loss,
   repeats, stragglers, floods, reboots that reuse their tags, and restarts from notes. It does so
-  for connects with limits too, and through outages and connections that outlast a reboot.
+  for connects with limits too, for hosts that stall and then receive before they ask what's due,
+  and through outages and connections that outlast a reboot.
 - The rest of the protocol, its timers, its limits and the order of its queues, against a plain
   version (tests/plain.tests) and simple models.
 - That tags depend on every bit of the secret and of the flow (tests/forging.tests), and the hash

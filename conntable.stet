@@ -158,7 +158,7 @@ fn empty_table(host: u32, source: TagSource, cover: Cover, settings: Settings) -
     tags: source,
     cover,
     listening: List.filled(65_536 / 64, u64(0)),
-    links: FlowMap.new(settings.max_connections, seed, Link.opening(no_tag, 0s, settings)),
+    links: FlowMap.new(settings.max_connections, seed, Link.opening(no_tag, 0s, settings, 0s)),
     timers: Timers(settings.max_connections),
     half_open: TinyRecords(settings.max_half_open, period, seed),
     openers: List.filled(settings.max_half_open, Openers(no_tag)),
@@ -218,7 +218,7 @@ pub fn Table.connect(edit self, local_port: u16, peer: Endpoint) -> (Connection,
     identical(self, old self)
   }
 
-  @begin_connect(local_port, peer, limit: none)
+  @begin_connect(local_port, peer, @settings.timeout)
 }
 
 // The same, but the handshake times out once `limit` has passed, and not after the table's timeout.
@@ -251,7 +251,7 @@ fn Table.begin_connect(
   edit self,
   local_port: u16,
   peer: Endpoint,
-  limit: Duration?,
+  limit: Duration,
 ) -> (Connection, Packet) fails ConnectError {
   flow = Flow { peer_host: peer.host, peer_port: peer.port, local_port }
   if not @is_ready() { fail ConnectError.starting }

@@ -42,8 +42,6 @@ pub type Link {
   // The earliest that we can take up an offer, and once we have, when we did. By then, the packets
   // of all the peers that departed before that one are gone.
   offer_at: Duration = 0s,
-  // Whether it's in a handshake that has a limit of its own.
-  has_limit: Bool = false,
   pub readonly is_queued: Bool = false,
   is_close_unreported: Bool = false,
   pub readonly due: Duration = 0s,
@@ -55,10 +53,8 @@ pub type Link {
       and (if old @has_peer() { @has_peer() and @peer_tag == old @peer_tag })
       and (if @is_queued { old @is_queued })
   }
-  // Rule 10: a limit lasts just as long as the handshake, and the link is due by then.
-  claim if @has_limit {
-    @is_connecting() and @wait is some(wait) and @due <= wait.give_up_at
-  }
+  // Rule 10: every handshake has a limit, and the link is due by then.
+  claim if @is_connecting() { @wait is some(wait) and @due <= wait.give_up_at }
   claim every pub method {
     if @is_connecting() { old @is_connecting() and @limit_at() == old @limit_at() }
   }
@@ -67,12 +63,11 @@ pub spec fn Link.limit_at(self) -> Duration? {
   if @is_connecting() { @wait?.give_up_at } else { none }
 }
 
-// A limit stands in for the timeout, in the handshake alone.
-pub fn Link.opening(tag: Tag, now: Duration, settings: Settings, limit: Duration? = none) -> Link {
-  var link = Link { state: :opening, tag, peer_tag: no_tag }
-  link.begin_wait(limit else settings.timeout, now, settings)
-  link.has_limit = limit is not none
-  link
+// The limit stands in for the timeout, in the handshake alone.
+pub fn Link.opening(tag: Tag, now: Duration, settings: Settings, limit: Duration) -> Link {
+  wait = Wait { give_up_at: now + limit, retry_delay: settings.first_retry }
+  due = min(now + wait.retry_delay, wait.give_up_at)
+  Link { state: :opening, tag, peer_tag: no_tag, due, wait }
 }
 
 // The link for a half-open connection whose peer has confirmed.
@@ -93,13 +88,13 @@ pub fn Link.is_connecting(self) -> Bool {
 
 // Whether it's too late for any packet, even if its timer has yet to ring.
 pub fn Link.is_past_limit(self, now: Duration) -> Bool {
-  @has_limit and @wait is some(wait) and now >= wait.give_up_at
+  @is_connecting() and @wait is some(wait) and now >= wait.give_up_at
 }
 
 // A quiet period only outlasts one timeout of confirming. After that the peer may have rebooted and
 // reused its tag, so a link that a long limit keeps going mustn't confirm or offer any more.
 pub fn Link.has_lapsed(self, now: Duration, settings: Settings) -> Bool {
-  @has_limit and @state is :confirming and now >= @offer_at + settings.timeout
+  @state is :confirming and now >= @offer_at + settings.timeout
 }
 
 // Whether a packet that the link owns should go on to the transport. Nothing does before the
@@ -123,7 +118,7 @@ pub fn Link.close(edit self, now: Duration, settings: Settings) {
   require @can_send()
 
   @state = if @state is :established { :closing } else { :finishing }
-  @begin_wait(settings.timeout, now, settings)
+  @begin_wait(now, settings)
 }
 
 // Whether a packet was sent to this connection, and not to another between the same endpoints.
@@ -193,7 +188,7 @@ pub fn Link.ring(edit self, now: Duration, settings: Settings) -> Alarm {
     if now >= wait.give_up_at { return :give_up }
     @retry_after(min(2 * wait.retry_delay, 8 * settings.first_retry), now)
   } else {
-    @begin_wait(settings.timeout, now, settings)
+    @begin_wait(now, settings)
   }
 
   if not @has_lapsed(now, settings) { return :send(@state.asks) }
@@ -203,10 +198,10 @@ pub fn Link.ring(edit self, now: Duration, settings: Settings) -> Alarm {
   if @has_lapsed(now - settings.max_packet_lifetime, settings) { :send(:probe) } else { :nothing }
 }
 
-fn Link.begin_wait(edit self, patience: Duration, now: Duration, settings: Settings) {
-  proved require not @has_limit
+fn Link.begin_wait(edit self, now: Duration, settings: Settings) {
+  proved require not @is_connecting()
 
-  @wait = Wait { give_up_at: now + patience, retry_delay: settings.first_retry }
+  @wait = Wait { give_up_at: now + settings.timeout, retry_delay: settings.first_retry }
   @retry_after(settings.first_retry, now)
 }
 
@@ -229,7 +224,6 @@ fn Link.hear_peer(edit self, kind: Kind) -> Reaction {
   // close that has overtaken the ack does no more than that, since it will be sent again.
   if @state is :confirming {
     @state = :established
-    @has_limit = false
     return Reaction { reply, change: :connected }
   }
 
@@ -262,6 +256,8 @@ fn Link.hear_first_answer(
   now: Duration,
   settings: Settings,
 ) -> Reaction {
+  proved require not @has_peer()
+
   if packet.kind is :refuse { return Reaction { change: :ended(:refused) } }
 
   // A peer took up our offer and then gave up, so its confirm mustn't connect us. We carry on,

@@ -25,12 +25,7 @@ fn Run.new() -> Run {
 }
 
 fn Run.connect(edit self, limit: Duration?, port: u16 = 5000) -> conntable.Connection {
-  (connection, open) = if limit is some(time) {
-    @client.connect_within(port, server_end, time)
-  } else {
-    @client.connect(port, server_end)
-  }
-
+  (connection, open) = connect_by(edit @client, limit, port)
   @from_client(Output { send: open })
   connection
 }
@@ -269,30 +264,35 @@ test "after a long outage, it's connected if a confirm got through, and reset if
   expect run.accept_all() == Int(is_confirmed)
 }
 
+fn connect_by(
+  edit client: Table,
+  limit: Duration?,
+  port: u16 = 5000,
+) -> (conntable.Connection, Packet) {
+  time = limit else return client.connect(port, server_end)
+  client.connect_within(port, server_end, time)
+}
+
 test "a packet at the limit is too late, even if it's received before next_due" {
   var client = new_table(1, usual), server = new_server(usual)
-  (ours, open) = client.connect_within(5000, server_end, 1s)
+  limit: Duration? = each(some(1s), none)
+  (ours, open) = connect_by(edit client, limit)
   var next = answer(edit server, open)
   has_peer = each(false, true)
   if has_peer { next = answer(edit server, answer(edit client, next)) }
-  pass(edit client, 1s)
+  pass(edit client, limit else usual.timeout)
   for kind in Kind.all { expect client.receive(Packet { ..next, kind }) == Output {} }
 
   last = client.next_due() else panic("it's due")
   expect last.event == :ended(ours, :timed_out) and (last.send is not none) == has_peer
 }
 
-test "an ack just before the limit is in time, and so is one before next_due with no limit" {
+test "an ack just before the limit is in time" {
   var client = new_table(1, usual), server = new_server(usual)
-  has_limit = each(false, true)
-  (ours, open) = if has_limit {
-    client.connect_within(5000, server_end, 1s)
-  } else {
-    client.connect(5000, server_end)
-  }
-
+  limit: Duration? = each(some(1s), none)
+  (ours, open) = connect_by(edit client, limit)
   ack = answer(edit server, answer(edit client, answer(edit server, open)))
-  pass(edit client, if has_limit { 1s - 1us } else { usual.timeout })
+  pass(edit client, (limit else usual.timeout) - 1us)
   expect client.receive(ack).event == :connected(ours)
 }
 
