@@ -46,3 +46,20 @@ for delay in $(seq 40); do
 done
 
 [ -z "$(sort tags | uniq -d)" ] || fail "a killed run's tag doesn't come again"
+
+# This one runs as a test, so that its clock is simulated and its times are exact.
+blocks "Sleeping until something is due" stet > src/main.stet
+[ -s src/main.stet ] || fail "README.md shows a loop that sleeps"
+cat > src/main.tests << 'END'
+import system { FakeStdout }
+
+test "the loop sends each retry on time, and then times out" {
+  var stdout = FakeStdout.new()
+  start = Clock.monotonic()
+  _ = with Console = edit stdout { main() }
+  retries = ["14.2s", "14.6s", "15.4s", "17s", "18.6s", "20.2s", "21.8s", "23.4s"]
+  expect stdout.out.utf8_lossy() == retries.map(at => "{at}: send open\n").join("") + "24s: timed_out\n"
+  expect Clock.monotonic() - start == 10s
+}
+END
+stet test --fix || fail "the loop that sleeps keeps to its deadlines"

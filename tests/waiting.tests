@@ -14,6 +14,12 @@ test "an open is retried ever more slowly, and then times out" {
   expect client.next_deadline() is none
 }
 
+test "the next deadline is a time on the table's clock" {
+  var client = new_table(1, Settings { ..small, max_packet_lifetime: 2s })
+  _ = client.connect(5000, server_end)
+  expect client.now == 14s and client.next_deadline() == 14_200ms
+}
+
 test "a late offer is confirmed promptly, but only until the open's deadline" {
   var client = new_table(1), server = new_server()
   (ours, open) = client.connect(5000, server_end)
