@@ -42,6 +42,37 @@ fn main() {
 To see it on a lossy wire, build the demo: `stet build demo/main.stet -o tmp/demo && tmp/demo`.
 That wire is the module `net/conntable/wire`, which your own tests can use too.
 
+## Sleeping until something is due
+`next_deadline()` returns a time on the table's clock, like the one that you give `tick`. So sleep
+until then, and not for that long. Here nobody answers, so the connect retries and times out.
+
+```stet
+import net/conntable { Endpoint, Settings, Table }
+
+fn main() {
+  settings = Settings { max_packet_lifetime: 2s }
+  var secret = [u8(0); 16]
+  secret.copy_from(Random.bytes(16))
+  var table = Table(1, secret, settings)
+
+  // The table's clock counts from here. We pretend that it's old enough to be ready, but a real
+  // host has to wait, so leave out the subtraction.
+  made_at = Clock.monotonic() - settings.quiet_period()
+  table.tick(Clock.monotonic() - made_at)
+  _ = table.connect(5000, Endpoint { host: 2, port: 80 })
+
+  while table.next_deadline() is some(deadline) {
+    // A real loop also wakes when a packet arrives, and then ticks before it calls `receive`.
+    _ = Timer.sleep(made_at + deadline - Clock.monotonic())
+    table.tick(Clock.monotonic() - made_at)
+    while table.next_due() is some(output) {
+      if output.send is some(packet) { Console.print("{table.now}: send {packet.kind}") }
+      if output.event is some(:ended(_, ending)) { Console.print("{table.now}: {ending}") }
+    }
+  }
+}
+```
+
 ## Giving a connect its own time limit
 `connect` gives up after the table's `timeout`, which is 10 seconds by default. `connect_within`
 takes a limit for that one handshake, from 1 millisecond to 1 hour.
@@ -151,7 +182,7 @@ and its own resting ports still rest, which a connect with a long enough limit w
 | `receive(packet)` | Returns an `Output`: a packet to `send`, an `event`, and for data, the connection to `deliver_to`. Each is optional. |
 | `tick(now)` | Sets the time since the table was made. It mustn't go back. |
 | `next_due()` | Returns the next retry, probe or event. Call it after each tick, until it returns none. |
-| `next_deadline()` | Says how long you can sleep if no packet comes. It leaves out when a new table is ready, and when resting ports are free. |
+| `next_deadline()` | Returns the time on the table's clock to sleep until, if no packet comes. It leaves out when a new table is ready, and when resting ports are free. |
 | `listen(port)`, `stop_listening(port)`, `accept()` | Take connections from peers. Try `accept` after packets arrive. |
 | `connect(local_port, peer)` | Returns a connection and its first packet. |
 | `connect_within(local_port, peer, limit)` | The same, with its own time limit. What this page says of `connect` goes for it too. |
@@ -307,5 +338,5 @@ reboot depends on both hosts and the wire, and is only tested.
 - The full size, under a flood of ten million opens, both for an ordinary table and for a restarted
   one whose note the flood uses up, and 10,000 connects with limits of up to an hour
   (test/full_size.stet).
-- That the restart example builds as shown, and repeats no tag when its runs overlap or are killed
-  (test/readme.sh).
+- That the restart example builds as shown, and repeats no tag when its runs overlap or are killed,
+  and that the loop that sleeps sends each retry on time (test/readme.sh).
