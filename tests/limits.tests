@@ -330,3 +330,16 @@ test "with no limit, an ack is too late once a tick has reached the timeout" {
     expect output.event == :connected(ours) and client.next_due() is none
   }
 }
+
+test "a connect that the peer has reset connects once that has rebooted, with any secret" {
+  var client = new_table(1, usual), server = new_server(usual)
+  (attempt, _) = helpers.begin(edit client, edit server)
+  (ours, _) = server.connect_within(80, client_end, 1h)
+  expect server.receive(client.abort(attempt) else panic("there was a peer")) == Output {}
+
+  // From here on, it's the server that plays the run's client.
+  var run = Run { client: server, server: Table(1, [u8(each(1, 9)); 16], usual) }
+  run.server.listen(5000)
+  run.until(20s)
+  expect run.events == [(14_200, :connected(ours))] and run.accept_all() == 1
+}
