@@ -63,6 +63,20 @@ pub spec fn Link.limit_at(self) -> Duration? {
   if @is_connecting() { @wait?.give_up_at } else { none }
 }
 
+// Whether it would take up any peer's offer, from a given time until its limit.
+pub spec fn Link.is_open_by(self, time: Duration) -> Bool {
+  @offer_at <= time and every offer: Packet {
+    every later: Duration {
+      if offer.kind is :offer
+          and offer.to_tag == @tag
+          and later >= time
+          and not @is_past_limit(later) {
+        @owns(offer, later)
+      }
+    }
+  }
+}
+
 // The limit stands in for the timeout, in the handshake alone.
 pub fn Link.opening(tag: Tag, now: Duration, settings: Settings, limit: Duration) -> Link {
   wait = Wait { give_up_at: now + limit, retry_delay: settings.first_retry }
@@ -157,6 +171,13 @@ pub fn Link.hear(edit self, packet: Packet, now: Duration, settings: Settings) -
   // Rule 1: if it forgets such a sender, it pairs with nobody until a packet's lifetime has passed.
   claim if old @departed_tag is not none and @departed_tag != old @departed_tag {
     @offer_at == now + settings.max_packet_lifetime + 1us
+  }
+
+  // Rule 14: whatever it hears, it's open to any peer's offer once a packet's lifetime has passed.
+  claim if not old @has_peer()
+      and not @has_peer()
+      and (old self).is_open_by(now + settings.max_packet_lifetime + 1us) {
+    @is_open_by(now + settings.max_packet_lifetime + 1us)
   }
 
   claim if now < old @offer_at { @has_peer() == old @has_peer() }

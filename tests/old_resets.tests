@@ -134,3 +134,36 @@ test "a reset doesn't stop the attempt that has its tag after the client's reboo
   client = new_table(1, usual)
   expect_to_connect(edit client, edit server, edit rng, [])
 }
+
+// The client's attempts each find the server's connect, answer an open of its, and are aborted.
+test "a connect pairs with no attempt that has reset it, and then with any live peer" (seed: Int) {
+  var server = new_table(2, usual), client = new_table(1, usual), rng = random.new(seed)
+  var disk = store_note(edit client)
+  (ours, open) = server.connect_within(80, helpers.client_end, 1h)
+  for _ in 0..1 + rng.below(4) {
+    (attempt, confirm) = helpers.begin(edit client, edit server)
+    offer = answer(edit client, open)
+    reset = client.abort(attempt) else panic("there was a peer")
+    _ = server.receive(reset)
+    on_wire = [reset, confirm, offer]
+    for wait in [0s, usual.max_packet_lifetime] {
+      pass(edit server, wait)
+      for _ in 0..3 { _ = server.receive(on_wire[rng.below(on_wire.size)]) }
+      expect server.state(ours) == :opening
+    }
+
+    // The client is back just when one that had rebooted at its abort would be ready.
+    pass(edit server, usual.quiet_period() - usual.max_packet_lifetime)
+    client = match rng.below(3) {
+      0 => restart(edit disk, 1, usual)
+      1 => new_table(1, usual)
+      else => Table(1, [9; 16], usual)
+    }
+
+    client.tick(usual.quiet_period())
+  }
+
+  client.listen(5000)
+  ack = answer(edit client, answer(edit server, answer(edit client, open)))
+  expect server.receive(ack).event == :connected(ours) and client.accept() is not none
+}
