@@ -27,6 +27,8 @@
     secret. The one exception is a restarted host that meets its last attempt's half-open record.
 13. One connect makes at most one connection at its peer, however long the caller stalls, and in
     whatever order it makes its calls after a tick.
+14. A connect never pairs with an attempt that reset it. But it does connect to that peer once it's
+    ready again, even if it has rebooted with the same secret.
 
 ## Other rules
 - The protocol is our own, and doesn't talk to TCP. Nothing but the note survives a reboot.
@@ -54,9 +56,9 @@
   If the peer's handshake finished first, `connect` fails with `in_use`.
 - A `connect` only pairs with a peer that answers its open. If a confirm gets there first, it opens
   again at once.
-- A reset doesn't end a `connect` that has no peer yet, but that never pairs with its sender,
-  which it knows by its tag. If another attempt of the peer's resets it too, it takes no offer for
-  one packet lifetime, and retries.
+- A reset doesn't end a `connect` that has no peer yet, but that takes no offer with its sender's tag
+  for one packet lifetime. If another attempt of the peer's resets it too, it takes no offer at all
+  for that long, and retries.
 - A limit is given by a call of its own, with an error type of its own, so that `connect` and
   `ConnectError` stay as programs know them. It needn't be a whole number of milliseconds.
 - A host that restarts and connects on the same ports can meet the half-open record of its last

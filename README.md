@@ -243,6 +243,8 @@ proved.stet, and rules.stet defines their terms.
 - A `connect` only gets its peer from an offer that has its tag. Until then, no packet but a
   refusal causes an event. A table only sends an offer or a refusal in answer to an open with that
   tag. It's only tested that this keeps out every connection that was over before the `connect`.
+- A reset that reaches a `connect` with no peer shuts out its sender's tag for one packet lifetime,
+  and nobody for longer. It's only tested that the `connect` then finds a peer that has rebooted.
 - A packet sent to a connection that's over is never delivered and causes no event. Unless it's an
   open, it changes nothing at all.
 - An event or a delivery that a packet causes is for the connection whose ports and tag it was sent

@@ -38,7 +38,10 @@ pub type Link {
   pub readonly peer_tag: Tag,
   // The latest peer that reset us while we were opening. Its ports then rest for a quiet period, so
   // there's only another if its host restarts, or if our limit is longer than that.
-  departed_tag: Tag? = none,
+  departed_tag: Tag = no_tag,
+  // When that peer's packets are gone, or zero if there's been none. After that its tag can only
+  // come from a new attempt, at a host that has rebooted with the same secret.
+  departed_until: Duration = 0s,
   // The earliest that we can take up an offer, and once we have, when we did. By then, the packets
   // of all the peers that departed before that one are gone.
   offer_at: Duration = 0s,
@@ -144,7 +147,10 @@ pub fn Link.owns(self, packet: Packet, now: Duration) -> Bool {
   if @is_connecting() {
     if @is_past_limit(now) { return false }
     if not @has_peer() {
-      if packet.kind is :offer | :confirm { return packet.from_tag != @departed_tag }
+      if packet.kind is :offer | :confirm {
+        return packet.from_tag != @departed_tag or now >= @departed_until
+      }
+
       return packet.kind is :refuse | :reset
     }
   }
@@ -160,16 +166,20 @@ pub fn Link.hear(edit self, packet: Packet, now: Duration, settings: Settings) -
   claim if old @can_send() { @can_send() }
   claim if old @can_send() and result.change is some(:ended(ending)) { ending is :reset }
 
-  // Rule 1: a reset ends the link. If that has no peer yet, it won't pair with the reset's sender.
+  // Rule 1: a reset ends the link. If that has no peer yet, it won't pair with the reset's sender,
+  // for as long as any of that one's packets can last.
   claim if packet.kind is :reset {
     result.change == :ended(:reset)
-      or (not @has_peer()
-        and not @owns(Packet { ..packet, kind: :confirm }, now)
-        and not @owns(Packet { ..packet, kind: :offer }, now))
+      or (not @has_peer() and every later: Duration {
+        if later <= now + settings.max_packet_lifetime {
+          not @owns(Packet { ..packet, kind: :confirm }, later)
+            and not @owns(Packet { ..packet, kind: :offer }, later)
+        }
+      })
   }
 
   // Rule 1: if it forgets such a sender, it pairs with nobody until a packet's lifetime has passed.
-  claim if old @departed_tag is not none and @departed_tag != old @departed_tag {
+  claim if old @departed_until > 0s and @departed_tag != old @departed_tag {
     @offer_at == now + settings.max_packet_lifetime + 1us
   }
 
@@ -284,11 +294,9 @@ fn Link.hear_first_answer(
   // A peer took up our offer and then gave up, so its confirm mustn't connect us. We carry on,
   // since the reset could also be for a connection that had our tag before a reboot.
   if packet.kind is :reset {
-    if @departed_tag is some(earlier) and earlier != packet.from_tag {
-      @offer_at = now + settings.max_packet_lifetime + 1us
-    }
-
-    @departed_tag = packet.from_tag
+    gone_at = now + settings.max_packet_lifetime + 1us
+    if @departed_until > 0s and @departed_tag != packet.from_tag { @offer_at = gone_at }
+    (@departed_tag, @departed_until) = (packet.from_tag, gone_at)
     return Reaction {}
   }
 

@@ -239,7 +239,10 @@ pub fn Plain.receive(
     }
 
     is_expected = if full.state is :opening {
-      kind is :refuse or (kind is :offer | :confirm and theirs != full.resets.last()?.0)
+      has_departed = full.resets.last() is some((sender, heard))
+        and sender == theirs
+        and @now - heard <= @settings.max_packet_lifetime
+      kind is :refuse or (kind is :offer | :confirm and not has_departed)
     } else {
       theirs == full.peer_tag and kind != :refuse
     }
