@@ -1,13 +1,5 @@
 # Notes
 
-## Open questions
-- Is it all right that a connect with a long limit only confirms for one `timeout` after it takes an
-  offer? The ticket has it keep trying until its limit. But the quiet period only outlasts that much
-  confirming, so a later confirm could reach a peer that has rebooted and reused its tag, against
-  rules 1 and 2. So it then skips its retries for one packet lifetime, and probes until its limit.
-  It's connected if the peer has the connection, and reset if the peer hasn't. Confirming for longer
-  would take a longer quiet period at the peer, which the ticket rules out.
-
 ## Rules that must always hold
 1. A packet from an earlier connection is never accepted into a later one, even across a reboot, as
    long as no packet outlives the stated lifetime.
@@ -29,6 +21,7 @@
     whatever order it makes its calls after a tick.
 14. A connect never pairs with an attempt that reset it. But it does connect to that peer once it's
     ready again, even if it has rebooted with the same secret.
+15. A connect confirms for one `timeout` at most, whatever its limit.
 
 ## Other rules
 - The protocol is our own, and doesn't talk to TCP. Nothing but the note survives a reboot.

@@ -96,6 +96,10 @@ However long its limit, a connect only confirms an offer for one `timeout`, sinc
 rebooted peer waits out. It's then silent for one packet lifetime, and probes until its limit. If
 the peer answers, it's connected when the peer has the connection, and `reset` when it hasn't.
 
+**So a full server, or an outage, that lasts about one `timeout` can end a connect early,** as
+`reset`, with most of its limit left. Connect again when that happens. The same ports are free at
+once.
+
 ## Restarting without the wait
 A new table is no use for one quiet period, which is 14 seconds with a 2-second packet lifetime. A
 host that keeps a restart note on its disk only waits on its first run.
@@ -326,9 +330,10 @@ reboot depends on both hosts and the wire, and is only tested.
   A fault panics.
 
 ## What's only tested
-- That old packets stay out across reboots, that one `connect` leads to at most one connection at
-  the peer, that a confirm or an offer is ignored once its reset has arrived, that crossed opens
-  make one connection, that a clean close takes both ends, and that nothing waits forever.
+- That old packets stay out across reboots and end no later handshake, that one `connect` leads to
+  at most one connection at the peer, that it confirms for one `timeout` at most, that an offer is
+  ignored once its reset has arrived, that crossed opens make one connection, that a clean close
+  takes both ends, and that nothing waits forever.
   tests/chaos.tests has a referee watch two hosts, on one pair of ports or three, through loss,
   repeats, stragglers, floods, reboots that reuse their tags, and restarts from notes. It does so
   for connects with limits too, for hosts that stall and then receive before they ask what's due,

@@ -343,3 +343,21 @@ test "a connect that the peer has reset connects once that has rebooted, with an
   run.until(20s)
   expect run.events == [(14_200, :connected(ours))] and run.accept_all() == 1
 }
+
+test "a full server has to make room while a connect still confirms, whatever its limit" {
+  (room_at, is_in_time) = each((9300ms, true), (9500ms, false))
+  var run = Run()
+  for port in 0..usual.backlog { _ = run.connect(none, u16(port)) }
+
+  run.events.clear()
+  ours = run.connect(1m)
+  run.until(room_at)
+  _ = accepted(edit run.server)
+  run.until(12_600ms)
+  if is_in_time {
+    expect run.events == [(9400, :connected(ours))]
+  } else {
+    again = run.connect(1m)
+    expect run.events == [(12_600, :ended(ours, :reset)), (12_600, :connected(again))]
+  }
+}
