@@ -36,9 +36,9 @@
 - A half-open connection lasts one quiet period from its latest open, or until its opener resets it.
   If it's dropped before its confirm arrives, the opener sees `reset`, and the table doesn't try
   again by itself.
-- A half-open record knows its openers by their tags, and ignores a reset from any other. It has room
-  for two. Once a third has opened it, a reset leaves it in place, and only stops its own sender's
-  confirm, for one packet lifetime. A reset from another sender in that time ends the record.
+- A half-open record knows its openers by their tags, and ignores a reset from any other. It has
+  room for two. Once a third has opened it, a reset leaves it in place, and only stops its own
+  sender's confirm, for one packet lifetime. A reset from another sender in that time ends it.
 - When the acceptance queue or the table is full, a confirm is ignored, and the opener retries.
 - All ports share one acceptance queue. A connection that ends in it is never handed over.
 - Data for a connection that hasn't been accepted is dropped. A close is acknowledged, and reported
@@ -49,9 +49,9 @@
   If the peer's handshake finished first, `connect` fails with `in_use`.
 - A `connect` only pairs with a peer that answers its open. If a confirm gets there first, it opens
   again at once.
-- A reset doesn't end a `connect` that has no peer yet, but that takes no offer with its sender's tag
-  for one packet lifetime. If another attempt of the peer's resets it too, it takes no offer at all
-  for that long, and retries.
+- A reset doesn't end a `connect` that has no peer yet, but that takes no offer with its sender's
+  tag for one packet lifetime. If another attempt of the peer's resets it too, it takes no offer at
+  all for that long, and retries.
 - A limit is given by a call of its own, with an error type of its own, so that `connect` and
   `ConnectError` stay as programs know them. It needn't be a whole number of milliseconds.
 - A host that restarts and connects on the same ports can meet the half-open record of its last

@@ -55,8 +55,8 @@ fn main() {
   secret.copy_from(Random.bytes(16))
   var table = Table(1, secret, settings)
 
-  // The table's clock counts from here. We pretend that it's old enough to be ready, but a real
-  // host has to wait, so leave out the subtraction.
+  // The table's clock counts from here. This pretends that it was made a quiet period ago. On a
+  // real wire, use the true time, and wait until the table is ready.
   made_at = Clock.monotonic() - settings.quiet_period()
   table.tick(Clock.monotonic() - made_at)
   _ = table.connect(5000, Endpoint { host: 2, port: 80 })
@@ -222,7 +222,7 @@ offer can still confirm it. Ports rest for the same time after a close, so that 
 can be sent again.
 
 A connection can outlast its peer's reboot, and a peer that reuses its secret offers the same tags
-again. So a half-open record also keeps its openers' tags, and no other's reset stops their confirms.
+again. So a half-open record also keeps its openers' tags, to tell their resets from an old one.
 
 A tag comes from the secret and a count of handshakes. A note has the secret, and a count that its
 table won't pass until a later note is stored. A restarted table counts on from there, so it repeats
@@ -248,7 +248,8 @@ proved.stet, and rules.stet defines their terms.
   refusal causes an event. A table only sends an offer or a refusal in answer to an open with that
   tag. It's only tested that this keeps out every connection that was over before the `connect`.
 - A reset that reaches a `connect` with no peer shuts out its sender's tag for one packet lifetime,
-  and nobody for longer. It's only tested that the `connect` then finds a peer that has rebooted.
+  and nobody for longer. It's only tested that later calls leave it at that, and that the `connect`
+  then finds a peer that has rebooted.
 - A packet sent to a connection that's over is never delivered and causes no event. Unless it's an
   open, it changes nothing at all.
 - An event or a delivery that a packet causes is for the connection whose ports and tag it was sent
@@ -257,8 +258,8 @@ proved.stet, and rules.stet defines their terms.
   ports and both its tags. An ended connection's handle can't send on, close or abort a later one.
 - Once an opener's reset has reached a half-open record, its confirm isn't queued, so long as that
   comes within a packet lifetime.
-- If a new half-open record has had only opens, however many, a reset from any other tag doesn't end
-  it or stop their confirms. What further resets do is only tested.
+- If any run of opens makes a half-open record, a reset that follows from some other tag doesn't end
+  it or stop their confirms. With other calls or packets in between, that's only tested.
 - A table holds no connection, even a half-open one, until it's ready. An ordinary one isn't until a
   quiet period has passed, and a restarted one isn't until a report succeeds.
 - Resting ports rest for the whole quiet period, and no connection begins on them meanwhile. They

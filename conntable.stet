@@ -499,7 +499,7 @@ pub fn Table.receive(edit self, incoming: Packet) -> Output {
       or @bars(incoming, @now + @settings.max_packet_lifetime)
   }
 
-  // Rule 1: a reset from a tag that never opened a half-open record does its openers no harm.
+  // Rule 12: a reset from a tag that never opened a half-open record does its openers no harm.
   claim every tag: Tag {
     if incoming.kind is :open
         and tag != incoming.from_tag

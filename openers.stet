@@ -44,6 +44,7 @@ pub fn Openers.barred(self, now: Duration) -> Tag? {
   if u64(now.micros()) < gone_at.whole() { sender.whole() } else { none }
 }
 
+// Whether this tag may have opened the record.
 pub spec fn Openers.may_have(self, tag: Tag) -> Bool {
   if self is :known(first, second) { tag == first.whole() or tag == second.whole() } else { true }
 }
