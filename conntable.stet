@@ -400,6 +400,8 @@ pub fn Table.next_due(edit self) -> Output? {
 
   while @timers.earliest() is some(timer) and timer.due <= @now {
     invariant @only_went_forward(old self) and @keeps_peers(old self) and @keeps_slots(old self)
+
+    // A timer gives the application no connection, and queues none.
     invariant @handed_over_nothing(old self) and @queued_nothing(old self)
     invariant every flow: Flow { @limit_at(flow) == (old self).limit_at(flow) }
     invariant every flow: Flow {
