@@ -146,7 +146,8 @@ pub fn FlowMap.new(capacity: Size, seed: [u64; 2], blank: T) -> FlowMap<T> {
 
 pub fn FlowMap.is_full(self) -> Bool { @size == @entries.size }
 
-pub fn FlowMap.find(self, flow: Flow) -> Slot? {
+// Every packet comes through here, and the call alone cost data and floods several percent.
+pub inline fn FlowMap.find(self, flow: Flow) -> Slot? {
   claim result == @get(flow)?.slot
   claim if result is some(slot) { @is_live(slot) and @flow_at(slot) == flow }
 
