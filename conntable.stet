@@ -807,6 +807,6 @@ fn Table.packet_from(self, slot: Slot, kind: Kind) -> Packet {
     from: Endpoint { host: @host, port: flow.local_port },
     to: Endpoint { host: flow.peer_host, port: flow.peer_port },
     from_tag: @links.at(slot).tag,
-    to_tag: @links.at(slot).peer_tag,
+    to_tag: if @links.at(slot).has_peer() { @links.at(slot).peer_tag } else { no_tag },
   }
 }

@@ -35,10 +35,9 @@ type Wait { give_up_at: Duration, retry_delay: Duration }
 pub type Link {
   pub readonly state: State,
   pub readonly tag: Tag,
+  // Until we have a peer, this is the latest one that has reset us. Its ports then rest for a quiet
+  // period, so there's only another if its host restarts, or if our limit is longer than that.
   pub readonly peer_tag: Tag,
-  // The latest peer that reset us while we were opening. Its ports then rest for a quiet period, so
-  // there's only another if its host restarts, or if our limit is longer than that.
-  departed_tag: Tag = no_tag,
   // When that peer's packets are gone, or zero if there's been none. After that its tag can only
   // come from a new attempt, at a host that has rebooted with the same secret.
   departed_until: Duration = 0s,
@@ -148,7 +147,7 @@ pub fn Link.owns(self, packet: Packet, now: Duration) -> Bool {
     if @is_past_limit(now) { return false }
     if not @has_peer() {
       if packet.kind is :offer | :confirm {
-        return packet.from_tag != @departed_tag or now >= @departed_until
+        return packet.from_tag != @peer_tag or now >= @departed_until
       }
 
       return packet.kind is :refuse | :reset
@@ -179,7 +178,7 @@ pub fn Link.hear(edit self, packet: Packet, now: Duration, settings: Settings) -
   }
 
   // Rule 1: if it forgets such a sender, it pairs with nobody until a packet's lifetime has passed.
-  claim if old @departed_until > 0s and @departed_tag != old @departed_tag {
+  claim if not @has_peer() and old @departed_until > 0s and @peer_tag != old @peer_tag {
     @offer_at == now + settings.max_packet_lifetime + 1us
   }
 
@@ -295,8 +294,8 @@ fn Link.hear_first_answer(
   // since the reset could also be for a connection that had our tag before a reboot.
   if packet.kind is :reset {
     gone_at = now + settings.max_packet_lifetime + 1us
-    if @departed_until > 0s and @departed_tag != packet.from_tag { @offer_at = gone_at }
-    (@departed_tag, @departed_until) = (packet.from_tag, gone_at)
+    if @departed_until > 0s and @peer_tag != packet.from_tag { @offer_at = gone_at }
+    (@peer_tag, @departed_until) = (packet.from_tag, gone_at)
     return Reaction {}
   }
 
