@@ -1,27 +1,30 @@
 # Notes
 
 ## Rules that must always hold
-1. A packet from an earlier connection is never accepted into a later one, even across a reboot, as
-   long as no packet outlives the stated lifetime.
-2. Each connection is handed to the application at most once.
+1. As long as no packet outlives the stated lifetime, a packet from an earlier connection is never
+   accepted into a later one, even across a reboot. Nor is one from before a crash, wherever that
+   falls, even between storing a restart note and reporting it.
+
+   No packet from an earlier connection ends a later handshake either, even if either host reuses
+   its secret. The one exception is a restarted host that meets its last attempt's half-open record.
+   That includes an older reset that ends such a record, after three tags have opened it.
+
+   This rule and rules 2 to 7 hold however quickly and often either end restarts, and when a flood
+   uses up a note.
+2. Each connection is handed to the application at most once. One connect makes at most one
+   connection at its peer, however long the caller stalls, and in whatever order it makes its calls
+   after a tick.
 3. A flood of unfinished handshakes never evicts an established connection.
 4. A table's memory is fixed when it's made, and holds a hundred thousand half-open connections and
    as many recently closed ones. With the default settings it's within 12 MB.
 5. Two ends that open at once get one connection, not two or none.
 6. Closing my direction doesn't close yours, and I'm only told of a clean close if we both closed.
 7. No connection waits forever on a peer that has gone or has forgotten it.
-8. Wherever a crash falls, even between storing a restart note and reporting it, no packet from
-   before it is accepted into a connection begun after it.
-9. All of these hold however quickly and often either end restarts, and when a flood uses up a note.
-10. A connect is never still trying after its limit. For a plain `connect`, that's the `timeout`.
-11. One connect's limit changes no other connection's timing.
-12. No packet from an earlier connection ends a later handshake, even if either host reuses its
-    secret. The one exception is a restarted host that meets its last attempt's half-open record.
-13. One connect makes at most one connection at its peer, however long the caller stalls, and in
-    whatever order it makes its calls after a tick.
-14. A connect never pairs with an attempt that reset it. But it does connect to that peer once it's
+8. A connect is never still trying after its limit. For a plain `connect`, that's the `timeout`.
+9. One connect's limit changes no other connection's timing.
+10. A connect never pairs with an attempt that reset it. But it does connect to that peer once it's
     ready again, even if it has rebooted with the same secret.
-15. A connect confirms for one `timeout` at most, whatever its limit.
+11. A connect confirms for one `timeout` at most, whatever its limit.
 
 ## Other rules
 - The protocol is our own, and doesn't talk to TCP. Nothing but the note survives a reboot.
@@ -52,8 +55,7 @@
 - A reset doesn't end a `connect` that has no peer yet, but that takes no offer with its sender's
   tag for one packet lifetime. If another attempt of the peer's resets it too, it takes no offer at
   all for that long, and retries.
-- A limit is given by a call of its own, with an error type of its own, so that `connect` and
-  `ConnectError` stay as programs know them. It needn't be a whole number of milliseconds.
+- A connect's limit needn't be a whole number of milliseconds.
 - A host that restarts and connects on the same ports can meet the half-open record of its last
   attempt. If that attempt's confirm or reset reaches the record before the new confirm does, the
   `connect` can end as `reset`.

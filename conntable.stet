@@ -110,7 +110,7 @@ pub unique type Table {
   claim every flow: Flow {
     @is_ready() or (@links.get(flow) is none and @half_open.get(flow) is none)
   }
-  // Rule 8: it never counts past the note that it's held to, and only a report moves that on.
+  // Rule 1: it never counts past the note that it's held to, and only a report moves that on.
   claim if @cover is :up_to(limit) { @tags.issued <= limit <= @next_limit() }
   claim if @notes_given is some(given) {
     given.first <= given.latest <= @next_limit()
@@ -132,7 +132,7 @@ pub unique type Table {
   claim every pub method { @keeps_peers(old self) and @keeps_slots(old self) }
   claim every pub method except [receive] { @queued_nothing(old self) }
   claim every pub method except [connect, connect_within, accept] { @handed_over_nothing(old self) }
-  // Rule 10: nothing moves a connect's limit.
+  // Rule 8: nothing moves a connect's limit.
   claim every pub method { @keeps_limits(old self) }
   // Rule 1: a half-open record forgets no opener, and no reset while its confirm may still come.
   claim every pub method { @keeps_openers(old self) }
@@ -233,7 +233,7 @@ pub fn Table.connect_within(
 
   claim never allocates
 
-  // Rules 3 and 11: it takes no other connection's place, and moves no other's timer.
+  // Rules 3 and 9: it takes no other connection's place, and moves no other's timer.
   claim @leaves_others_alone(old self, wanted)
   claim if not is_in_range { fails BadLimit }
   claim succeeds == (is_in_range and (old self).can_connect(wanted))
@@ -386,7 +386,7 @@ pub fn Table.next_due(edit self) -> Output? {
     if result is none and @links.get(flow) is some(held) { held.value.due > @now }
   }
 
-  // Rule 10: a connect doesn't time out before its limit, and sends nothing but a reset after it.
+  // Rule 8: a connect doesn't time out before its limit, and sends nothing but a reset after it.
   claim every flow: Flow {
     if (old self).limit_at(flow) is some(limit) and @now < limit { @limit_at(flow) == limit }
   }
@@ -470,7 +470,7 @@ pub fn Table.receive(edit self, incoming: Packet) -> Output {
   // Rule 1: a packet for a connection that's over changes nothing, unless it's an open.
   claim if was is :over and incoming.kind is not :open { identical(self, old self) }
 
-  // Rule 10: once a connect's limit is reached, no packet connects it or makes it send.
+  // Rule 8: once a connect's limit is reached, no packet connects it or makes it send.
   claim if (old self).is_past_limit(flow_of(incoming)) {
     identical(self, old self) and result == Output {}
   }
@@ -501,7 +501,7 @@ pub fn Table.receive(edit self, incoming: Packet) -> Output {
       or @bars(incoming, @now + @settings.max_packet_lifetime)
   }
 
-  // Rule 12: a reset from a tag that never opened a half-open record does its openers no harm.
+  // Rule 1: a reset from a tag that never opened a half-open record does its openers no harm.
   claim every tag: Tag {
     if incoming.kind is :open
         and tag != incoming.from_tag

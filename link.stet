@@ -55,7 +55,7 @@ pub type Link {
       and (if old @has_peer() { @has_peer() and @peer_tag == old @peer_tag })
       and (if @is_queued { old @is_queued })
   }
-  // Rule 10: every handshake has a limit, and the link is due by then.
+  // Rule 8: every handshake has a limit, and the link is due by then.
   claim if @is_connecting() { @wait is some(wait) and @due <= wait.give_up_at }
   claim every pub method {
     if @is_connecting() { old @is_connecting() and @limit_at() == old @limit_at() }
@@ -107,8 +107,8 @@ pub fn Link.is_past_limit(self, now: Duration) -> Bool {
   @is_connecting() and @wait is some(wait) and now >= wait.give_up_at
 }
 
-// A quiet period only outlasts one timeout of confirming. After that the peer may have rebooted and
-// reused its tag, so a link that a long limit keeps going mustn't confirm or offer any more.
+// Rule 11: a quiet period only outlasts one timeout of confirming. After that the peer may have
+// rebooted and reused its tag, so a link that a long limit keeps going mustn't confirm or offer.
 pub fn Link.has_lapsed(self, now: Duration, settings: Settings) -> Bool {
   @state is :confirming and now >= @offer_at + settings.timeout
 }
@@ -165,7 +165,7 @@ pub fn Link.hear(edit self, packet: Packet, now: Duration, settings: Settings) -
   claim if old @can_send() { @can_send() }
   claim if old @can_send() and result.change is some(:ended(ending)) { ending is :reset }
 
-  // Rule 1: a reset ends the link. If that has no peer yet, it won't pair with the reset's sender,
+  // Rule 10: a reset ends the link. If that has no peer yet, it won't pair with the reset's sender,
   // for as long as any of that one's packets can last.
   claim if packet.kind is :reset {
     result.change == :ended(:reset)
@@ -177,12 +177,12 @@ pub fn Link.hear(edit self, packet: Packet, now: Duration, settings: Settings) -
       })
   }
 
-  // Rule 1: if it forgets such a sender, it pairs with nobody until a packet's lifetime has passed.
+  // Rule 10: if it forgets such a sender, it pairs with nobody for a packet's lifetime.
   claim if not @has_peer() and old @departed_until > 0s and @peer_tag != old @peer_tag {
     @offer_at == now + settings.max_packet_lifetime + 1us
   }
 
-  // Rule 14: whatever it hears, it's open to any peer's offer once a packet's lifetime has passed.
+  // Rule 10: whatever it hears, it's open to any peer's offer once a packet's lifetime has passed.
   claim if not old @has_peer()
       and not @has_peer()
       and (old self).is_open_by(now + settings.max_packet_lifetime + 1us) {

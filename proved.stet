@@ -1,4 +1,4 @@
-// Rules 1, 2, 8, 10 and 12, for any run of calls on one table, and then for any run of calls and
+// Rules 1, 2 and 8, for any run of calls on one table, and then for any run of calls and
 // crashes on a host that keeps a note. Each function returns whether its rule held.
 
 import ./conntable { Connection, Endpoint, Packet, Settings, Table, note_size }

@@ -86,7 +86,7 @@ pub fn Table.take_note(edit self) -> [u8; note_size] fails NotReady {
 
   claim @is_ready() == (old self).is_ready()
 
-  // Rule 8: it's safe to restart from this note at once, and it still is from earlier ones.
+  // Rule 1: it's safe to restart from this note at once, and it still is from earlier ones.
   claim if succeeds {
     Note.decode(result) is some(taken) and @is_covered_by(taken) and taken.limit == @next_limit()
   }

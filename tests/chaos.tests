@@ -221,7 +221,7 @@ fn World.judge_arrival(edit self, at: Int, marked: Marked, before: View, output:
     @ends[receiver].resets_heard.push(sender)
   }
 
-  // Rule 5: a reset only ends a handshake that the peer has left. It may have restarted since.
+  // Rule 1: a reset only ends a handshake that the peer has left. It may have restarted since.
   if marked.packet.kind is :reset and (before.holding, after.holding) == (:half_open, :nothing) {
     expect @view(at ^ 1).holding is :nothing or marked.serial < @hosts[(at ^ 1) % 2].first_serial
   }
@@ -236,7 +236,7 @@ fn World.judge_packet(edit self, at: Int, marked: Marked) {
   // Rule 1: the packet isn't from the time of an earlier connection.
   expect marked.serial >= @seats[at].first_fresh_serial
 
-  // Rule 8: it isn't from before a crash, at either host, that came before this connection.
+  // Rule 1: it isn't from before a crash, at either host, that came before this connection.
   receiver = @seats[at].end else panic("only an end can accept a packet")
   expect marked.serial >= @ends[receiver].last_crash
 
@@ -247,7 +247,7 @@ fn World.judge_packet(edit self, at: Int, marked: Marked) {
   // Rule 1: a `connect` hears nothing from a connection that was over before it was called.
   expect sender >= @ends[receiver].oldest_peer
 
-  // Rule 1: a packet that its sender's reset has overtaken belongs to a connection that's over.
+  // Rules 1 and 10: a packet that its sender's reset has overtaken is from an end that's over.
   expect not @ends[receiver].resets_heard.has(sender)
 
   // An end makes its offer to any open, so that pairs nobody either.
@@ -279,7 +279,7 @@ fn World.judge_event(edit self, side: Int, event: Event) {
   end = @ends[id]
   partner = end.partner.map(other => @ends[other])
 
-  // Rule 10: a connect times out at its limit, and no sooner. Anything else comes before then.
+  // Rule 8: a connect times out at its limit, and no sooner. Anything else comes before then.
   if end.limit_at is some(limit) { expect (event is :ended(_, :timed_out)) == (@now >= limit) }
   match event {
     :connected(_) => @ends[id].limit_at = none
@@ -372,7 +372,7 @@ fn World.act(edit self, at: Int, habits: Habits) {
 }
 
 fn World.use(edit self, at: Int, connection: Connection, habits: Habits) {
-  // Rule 10.
+  // Rule 8.
   if @seats[at].end is some(end) and @ends[end].limit_at is some(limit) { expect @now < limit }
 
   if @rng.chance(habits.abort) {
