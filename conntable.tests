@@ -1,6 +1,7 @@
 // Tests that need to see inside the table, and a view of its stores for those in tests/.
 
 import sim
+import ./tests/helpers { usual }
 
 pub type Holding = nothing | half_open | connection
 
@@ -25,8 +26,7 @@ test "each store's hash is seeded from the secret" (secret: [u8; 16]) {
 }
 
 test "the default table takes no more than 12 MB" {
-  settings = Settings { max_packet_lifetime: 2s }
-  bytes = sim.bytes_allocated(() => { _ = Table(1, [1; 16], settings).counts() })
+  bytes = sim.bytes_allocated(() => { _ = Table(1, [1; 16], usual).counts() })
   expect bytes <= 12_000_000
 }
 

@@ -1,4 +1,4 @@
-const usual = Settings { max_packet_lifetime: 2s }
+import ./tests/helpers { usual }
 
 fn opened_by(tags: [Tag]) -> Openers {
   var openers = Openers(tags[0])

@@ -1,10 +1,11 @@
 import conntable { NotReady, Output, Settings, Table }
-import ./helpers { answer, boot, client_end, new_server, new_table, open_from, server_end, small }
-
-const four = Settings { ..small, max_packet_lifetime: 2s, max_connections: 9, allowance: 4 }
+import ./helpers {
+  answer, boot, client_end, establish, new_server, new_table, open_from, server_end, short_notes,
+  small, usual,
+}
 
 test "an ordinary table gives no note until it's ready, and asking early changes nothing" {
-  var table = boot(1, four)
+  var table = boot(1, short_notes)
   table.tick(13_999ms)
   expect table.take_note() fails NotReady {}
   table.tick(14s)
@@ -13,7 +14,7 @@ test "an ordinary table gives no note until it's ready, and asking early changes
 }
 
 test "an ordinary table is held to its first note at once, and to a later one when it's reported" {
-  var table = new_table(1, four)
+  var table = new_table(1, short_notes)
   _ = table.connect(9, server_end)
   first = table.take_note()
   expect table.handshakes_left() == 4
@@ -28,7 +29,7 @@ test "an ordinary table is held to its first note at once, and to a later one wh
 
 test "a note is wanted when half the allowance or less is left" {
   allowance = each(1..=5)
-  var server = new_server(Settings { ..four, allowance })
+  var server = new_server(Settings { ..usual, allowance, max_half_open: 4 })
   _ = server.take_note()
   for left in reverse 0..=allowance {
     expect server.handshakes_left() == left and server.wants_note() == (2 * left <= allowance)
@@ -42,10 +43,10 @@ test "the allowance is from one to a billion, which is the default" {
 }
 
 test "with none left, a connect can take over a half-open record, and the old errors come first" {
-  var server = new_server(Settings { ..four, allowance: 2, max_connections: 1 })
-  var client = new_table(1, four)
+  var server = new_server(Settings { ..usual, allowance: 2, max_connections: 1 })
+  var client = new_table(1, short_notes)
   _ = server.take_note()
-  _ = server.abort(helpers.establish(edit client, edit server, 1).1)
+  _ = server.abort(establish(edit client, edit server, 1).1)
   offer = answer(edit server, open_from(5000))
   expect server.connect(81, client_end) fails :needs_note
   expect server.connect(80, client_end).1.from_tag == offer.from_tag
@@ -56,7 +57,7 @@ test "with none left, a connect can take over a half-open record, and the old er
 }
 
 test "with none left, an open pushes out no half-open record" {
-  var server = new_server(Settings { ..four, allowance: 1, max_half_open: 1 })
+  var server = new_server(Settings { ..usual, allowance: 1, max_half_open: 1 })
   _ = server.take_note()
   offer = answer(edit server, open_from(1))
   expect server.receive(open_from(2)) == Output {}
@@ -65,7 +66,7 @@ test "with none left, an open pushes out no half-open record" {
 
 test "a report is refused if the note is damaged, or has another host or secret" {
   (host, secret) = each((u32(2), [u8(1); 16]), (u32(1), [u8(2); 16]))
-  var table = new_table(1, four), other = Table(host, secret, four)
+  var table = new_table(1, short_notes), other = Table(host, secret, short_notes)
   other.tick(14s)
   (ours, theirs) = (table.take_note(), other.take_note())
   expect table.report_stored(ours[1..]) fails :damaged

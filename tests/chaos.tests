@@ -9,7 +9,7 @@
 import conntable { Connection, Counts, Endpoint, Event, Holding, Output, Packet, Settings, Table }
 import random
 import ../wire { Conditions, Wire }
-import ./helpers { boot }
+import ./helpers { boot, connect_by }
 
 const step = 10ms
 
@@ -355,12 +355,7 @@ fn World.act(edit self, at: Int, habits: Habits) {
     @use(at, connection, habits)
   } else if @rng.chance(habits.connect) {
     limit = if @limits.is_empty() or @rng.chance(0.2) { none } else { @rng.choice(@limits) }
-    (connection, open) = if limit is some(time) {
-      @table_at(at).connect_within(local.port, peer, time) catch _ { return }
-    } else {
-      @table_at(at).connect(local.port, peer) catch _ { return }
-    }
-
+    (connection, open) = connect_by(edit @table_at(at), limit, local.port, peer) catch _ { return }
     @observe(at)
     @seats[at].connection = connection
     end = @seats[at].end else panic("it has just connected")

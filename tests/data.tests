@@ -1,6 +1,6 @@
 import conntable { Output }
 import ./helpers {
-  accepted, answer, begin, establish, new_server, new_table, pass, run_alone, small,
+  accepted, answer, begin, establish, new_server, new_table, pass, reset_from, run_alone, small,
 }
 
 test "after a half close, data flows one way and receipts flow back" {
@@ -20,7 +20,7 @@ test "data from an earlier connection isn't delivered to its successor" {
   var client = new_table(1), server = new_server()
   (earlier, theirs) = establish(edit client, edit server)
   (request, response) = (client.data_header(earlier), server.data_header(theirs))
-  _ = server.receive(client.abort(earlier) else panic("there was a peer"))
+  _ = server.receive(reset_from(edit client, earlier))
   pass(edit client, small.quiet_period() + 1ms)
 
   (later, _) = establish(edit client, edit server)

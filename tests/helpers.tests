@@ -5,6 +5,13 @@ import conntable { Connection, Endpoint, Output, Packet, Settings, Table }
 pub const client_end = Endpoint { host: 1, port: 5000 }
 pub const server_end = Endpoint { host: 2, port: 80 }
 
+// The default settings, with the packet lifetime that README.md uses.
+pub const usual = Settings { max_packet_lifetime: 2s }
+
+// A note only covers four handshakes.
+pub const short_notes = Settings { ..usual, allowance: 4 }
+
+// There's so little room that a test can fill it by hand.
 pub const small = Settings {
   max_packet_lifetime: 1s,
   max_connections: 4,
@@ -48,12 +55,12 @@ pub fn restart(
 }
 
 // Returns an open to the server from one of the client's ports, with no table behind it.
-pub fn open_from(port: u16) -> Packet {
+pub fn open_from(port: u16, tag: u64 = 7) -> Packet {
   Packet {
     kind: :open,
     from: Endpoint { ..client_end, port },
     to: server_end,
-    from_tag: 7,
+    from_tag: tag,
     to_tag: 0,
   }
 }
@@ -63,6 +70,22 @@ pub fn sent(output: Output) -> Packet { output.send else panic("no packet was se
 pub fn answer(edit table: Table, packet: Packet) -> Packet { sent(table.receive(packet)) }
 
 pub fn accepted(edit table: Table) -> Connection { table.accept() else panic("nothing to accept") }
+
+// Aborts a connection that has a peer, and returns the reset for that peer.
+pub fn reset_from(edit table: Table, connection: Connection) -> Packet {
+  table.abort(connection) else panic("there was no peer to reset")
+}
+
+// Connects within a limit if one is given, and otherwise plainly.
+pub fn connect_by(
+  edit table: Table,
+  limit: Duration?,
+  port: u16 = client_end.port,
+  peer: Endpoint = server_end,
+) -> (Connection, Packet) {
+  time = limit else return table.connect(port, peer)
+  table.connect_within(port, peer, time)
+}
 
 // Runs a handshake up to its confirm, which it returns undelivered.
 pub fn begin(edit client: Table, edit server: Table, port: u16 = 5000) -> (Connection, Packet) {

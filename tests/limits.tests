@@ -1,13 +1,10 @@
 // Connects that have a time limit of their own.
 
-import conntable { BadLimit, Counts, Event, Kind, Output, Packet, Settings, Table }
+import conntable { BadLimit, Counts, Event, Kind, Output, Packet, Table }
 import ./helpers {
-  accepted, answer, boot, client_end, establish, new_server, new_table, pass, restart, run_alone,
-  sent, server_end, store_note,
+  accepted, answer, begin, boot, client_end, connect_by, establish, new_server, new_table, pass,
+  reset_from, restart, run_alone, sent, server_end, short_notes, store_note, usual,
 }
-
-const usual = Settings { max_packet_lifetime: 2s }
-const four = Settings { ..usual, allowance: 4 }
 
 // Two tables on an instant wire, and what the client has sent and been told, by the millisecond.
 type Run {
@@ -91,12 +88,12 @@ test "a connect with no limit doesn't outlast a new server's wait" {
 }
 
 test "a restarted client waits out the server's resting ports, for one handshake" {
-  var client = new_table(1, four), server = new_server(usual), disk = store_note(edit client)
+  var client = new_table(1, short_notes), server = new_server(usual), disk = store_note(edit client)
   (earlier, theirs) = establish(edit client, edit server)
   _ = client.receive(answer(edit server, client.close(earlier)))
   expect server.receive(answer(edit client, server.close(theirs))).event == :ended(theirs, :closed)
 
-  var run = Run { client: restart(edit disk, 1, four), server }
+  var run = Run { client: restart(edit disk, 1, short_notes), server }
   ours = run.connect(30s)
   run.until(31s)
   expect run.events == [(14_200, :connected(ours))] and run.accept_all() == 1
@@ -154,7 +151,7 @@ test "a refusal ends a connect at once, whatever its limit" {
 }
 
 test "a limit that's out of range is refused first, and changes nothing" {
-  var unready = boot(1, four), ready = new_table(1, four)
+  var unready = boot(1, short_notes), ready = new_table(1, short_notes)
   _ = store_note(edit ready)
   _ = ready.connect(1, server_end)
   limit = each(0s, -1s, 1h + 1ms, 999us, 1h + 1us, Duration.from_ms(Int.max_value()))
@@ -264,15 +261,6 @@ test "after a long outage, it's connected if a confirm got through, and reset if
   expect run.accept_all() == Int(is_confirmed)
 }
 
-fn connect_by(
-  edit client: Table,
-  limit: Duration?,
-  port: u16 = 5000,
-) -> (conntable.Connection, Packet) {
-  time = limit else return client.connect(port, server_end)
-  client.connect_within(port, server_end, time)
-}
-
 test "a packet at the limit is too late, even if it's received before next_due" {
   var client = new_table(1, usual), server = new_server(usual)
   limit: Duration? = each(some(1s), none)
@@ -298,7 +286,7 @@ test "an ack just before the limit is in time" {
 
 test "a stalled connect with no limit doesn't make a second connection at a rebooted peer" {
   var client = new_table(1, usual), server = new_server(usual)
-  (ours, confirm) = helpers.begin(edit client, edit server)
+  (ours, confirm) = begin(edit client, edit server)
   _ = server.receive(confirm)
   _ = accepted(edit server)
 
@@ -316,7 +304,7 @@ test "a stalled connect with no limit doesn't make a second connection at a rebo
 
 test "with no limit, an ack is too late once a tick has reached the timeout" {
   var client = new_table(1, usual), server = new_server(usual)
-  (ours, _) = helpers.begin(edit client, edit server)
+  (ours, _) = begin(edit client, edit server)
   (at, retry) = run_alone(edit client, 9400ms).last() else panic("it retries")
   ack = answer(edit server, sent(retry))
   is_late = each(false, true)
@@ -333,9 +321,9 @@ test "with no limit, an ack is too late once a tick has reached the timeout" {
 
 test "a connect that the peer has reset connects once that has rebooted, with any secret" {
   var client = new_table(1, usual), server = new_server(usual)
-  (attempt, _) = helpers.begin(edit client, edit server)
+  (attempt, _) = begin(edit client, edit server)
   (ours, _) = server.connect_within(80, client_end, 1h)
-  expect server.receive(client.abort(attempt) else panic("there was a peer")) == Output {}
+  expect server.receive(reset_from(edit client, attempt)) == Output {}
 
   // From here on, it's the server that plays the run's client.
   var run = Run { client: server, server: Table(1, [u8(each(1, 9)); 16], usual) }

@@ -3,6 +3,7 @@
 
 import conntable { Connection, Counts, Endpoint, Event, Kind, Output, Packet, Settings, Table }
 import random
+import ./helpers { connect_by }
 import ./plain { Did, News, Plain, PlainNote, local_port }
 
 const peers = 8
@@ -73,14 +74,9 @@ fn Pair.hand_over(edit self, connection: Connection) {
   @handed_over.push(connection)
 }
 
-fn Pair.begin(edit self, peer: u32, limit: Duration?) -> (Connection, Packet) {
-  time = limit else return @table.connect(local_port(peer), endpoint(peer))
-  @table.connect_within(local_port(peer), endpoint(peer), time)
-}
-
 fn Pair.connect(edit self, peer: u32, limit: Duration?) {
   is_bad_limit = limit is some(time) and not (1000 <= time.micros() <= 3_600_000_000)
-  (connection, open) = @begin(peer, limit) catch e {
+  (connection, open) = connect_by(edit @table, limit, local_port(peer), endpoint(peer)) catch e {
     match e {
       conntable.BadLimit(_) => expect is_bad_limit
       conntable.ConnectError(refusal) => expect not is_bad_limit and @model.refusal(peer) == refusal

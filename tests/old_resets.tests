@@ -4,33 +4,33 @@
 import conntable { Output, Packet, Settings, Table }
 import random
 import ./helpers {
-  answer, establish, new_server, new_table, open_from, pass, restart, server_end, store_note,
+  answer, begin, client_end, establish, new_server, new_table, open_from, pass, reset_from, restart,
+  server_end, store_note, usual,
 }
 
-const usual = Settings { max_packet_lifetime: 2s, max_half_open: 4, max_quiet: 4 }
+// The generated tests make many tables, and these are quick to make.
+const compact = Settings { ..usual, max_half_open: 4, max_quiet: 4 }
 
 // A client that has aborted a connection from before the server's reboot, and then restarted.
 type Scene { client: Table, server: Table, disk: [u8; conntable.note_size], old_reset: Packet }
 
 fn Scene.new() -> Scene {
-  var client = new_table(1, usual), server = new_server(usual), disk = store_note(edit client)
+  var client = new_table(1, compact), server = new_server(compact), disk = store_note(edit client)
   (earlier, _) = establish(edit client, edit server)
-  server = new_server(usual)
+  server = new_server(compact)
   pass(edit server, 1s)
   pass(edit client, 15s)
-  old_reset = client.abort(earlier) else panic("there was a peer")
-  client = restart(edit disk, 1, usual)
+  old_reset = reset_from(edit client, earlier)
+  client = restart(edit disk, 1, compact)
   Scene { client, server, disk, old_reset }
 }
-
-fn stray(tag: u64) -> Packet { Packet { ..open_from(5000), from_tag: tag } }
 
 test "an old connection's reset doesn't end a later handshake" {
   var scene = Scene()
   (wait, has_stray) = each((0s, false), (1900ms, false), (0s, true))
   pass(edit scene.server, wait)
   (ours, open) = scene.client.connect(5000, server_end)
-  if has_stray { _ = scene.server.receive(stray(1)) }
+  if has_stray { _ = scene.server.receive(open_from(5000, tag: 1)) }
   offer = answer(edit scene.server, open)
   expect offer.from_tag == scene.old_reset.to_tag
   expect scene.server.receive(scene.old_reset) == Output {}
@@ -41,24 +41,24 @@ test "an old connection's reset doesn't end a later handshake" {
 }
 
 test "an opener's own reset stops its confirm, with a stray open before or after its own" {
-  var client = new_table(1, usual), server = new_server(usual)
+  var client = new_table(1, compact), server = new_server(compact)
   (is_before, is_after) = each((false, false), (true, false), (false, true))
   (connection, open) = client.connect(5000, server_end)
-  if is_before { _ = server.receive(stray(1)) }
+  if is_before { _ = server.receive(open_from(5000, tag: 1)) }
   confirm = answer(edit client, answer(edit server, open))
-  if is_after { _ = server.receive(stray(1)) }
-  _ = server.receive(client.abort(connection) else panic("there was a peer"))
+  if is_after { _ = server.receive(open_from(5000, tag: 1)) }
+  _ = server.receive(reset_from(edit client, connection))
   expect server.counts().half_open == 0
   expect answer(edit server, confirm).kind == :reset and server.accept() is none
 }
 
 test "after several strays, a record that two tags have reset is gone, whoever has met it" {
   var scene = Scene()
-  for tag in u64(1)..=2 { _ = scene.server.receive(stray(tag)) }
-  (first, _) = helpers.begin(edit scene.client, edit scene.server)
-  _ = scene.server.receive(scene.client.abort(first) else panic("there was a peer"))
-  scene.client = restart(edit scene.disk, 1, usual)
-  (second, confirm) = helpers.begin(edit scene.client, edit scene.server)
+  for tag in u64(1)..=2 { _ = scene.server.receive(open_from(5000, tag: tag)) }
+  (first, _) = begin(edit scene.client, edit scene.server)
+  _ = scene.server.receive(reset_from(edit scene.client, first))
+  scene.client = restart(edit scene.disk, 1, compact)
+  (second, confirm) = begin(edit scene.client, edit scene.server)
   expect confirm.to_tag == scene.old_reset.to_tag
   _ = scene.server.receive(scene.old_reset)
   expect scene.client.receive(answer(edit scene.server, confirm)).event == :ended(second, :reset)
@@ -69,7 +69,7 @@ test "after several strays, a record that two tags have reset is gone, whoever h
 fn disturb(edit server: Table, edit rng: random.Rng, on_wire: [Packet]) {
   for _ in 0..rng.below(4) {
     packet = if rng.chance(0.5) { rng.choice(on_wire) } else { none }
-    _ = server.receive(packet else stray(u64(rng.below(5))))
+    _ = server.receive(packet else open_from(5000, tag: u64(rng.below(5))))
   }
 }
 
@@ -84,10 +84,10 @@ fn give_up(
   disturb(edit server, edit rng, old_packets)
   confirm = answer(edit client, answer(edit server, open))
   disturb(edit server, edit rng, old_packets + [open])
-  reset = client.abort(ours) else panic("there was a peer")
+  reset = reset_from(edit client, ours)
   _ = server.receive(reset)
 
-  pass(edit server, if rng.chance(0.5) { 0s } else { usual.max_packet_lifetime })
+  pass(edit server, if rng.chance(0.5) { 0s } else { compact.max_packet_lifetime })
   disturb(edit server, edit rng, old_packets + [open, reset])
   expect answer(edit server, confirm).kind == :reset and server.accept() is none
   [open, confirm, reset]
@@ -116,51 +116,51 @@ test "a reset only stops its own attempt, among any strays and old packets" (see
   if rng.chance(0.5) {
     // The next attempt may meet this one's record, and is then only safe from this one's packets.
     old_packets = give_up(edit scene.client, edit scene.server, edit rng, old_packets)
-    scene.client = restart(edit scene.disk, 1, usual)
+    scene.client = restart(edit scene.disk, 1, compact)
   }
 
   expect_to_connect(edit scene.client, edit scene.server, edit rng, old_packets)
 }
 
 test "a reset doesn't stop the attempt that has its tag after the client's reboot" (seed: Int) {
-  var client = new_table(1, usual), server = new_server(usual), rng = random.new(seed)
-  ready_at = server.now + usual.quiet_period()
+  var client = new_table(1, compact), server = new_server(compact), rng = random.new(seed)
+  ready_at = server.now + compact.quiet_period()
   _ = give_up(edit client, edit server, edit rng, [])
   while server.now < ready_at {
     disturb(edit server, edit rng, [])
     pass(edit server, 2s)
   }
 
-  client = new_table(1, usual)
+  client = new_table(1, compact)
   expect_to_connect(edit client, edit server, edit rng, [])
 }
 
 // The client's attempts each find the server's connect, answer an open of its, and are aborted.
 test "a connect pairs with no attempt that has reset it, and then with any live peer" (seed: Int) {
-  var server = new_table(2, usual), client = new_table(1, usual), rng = random.new(seed)
+  var server = new_table(2, compact), client = new_table(1, compact), rng = random.new(seed)
   var disk = store_note(edit client)
-  (ours, open) = server.connect_within(80, helpers.client_end, 1h)
+  (ours, open) = server.connect_within(80, client_end, 1h)
   for _ in 0..1 + rng.below(4) {
-    (attempt, confirm) = helpers.begin(edit client, edit server)
+    (attempt, confirm) = begin(edit client, edit server)
     offer = answer(edit client, open)
-    reset = client.abort(attempt) else panic("there was a peer")
+    reset = reset_from(edit client, attempt)
     _ = server.receive(reset)
     on_wire = [reset, confirm, offer]
-    for wait in [0s, usual.max_packet_lifetime] {
+    for wait in [0s, compact.max_packet_lifetime] {
       pass(edit server, wait)
       for _ in 0..3 { _ = server.receive(on_wire[rng.below(on_wire.size)]) }
       expect server.state(ours) == :opening
     }
 
     // The client is back just when one that had rebooted at its abort would be ready.
-    pass(edit server, usual.quiet_period() - usual.max_packet_lifetime)
+    pass(edit server, compact.quiet_period() - compact.max_packet_lifetime)
     client = match rng.below(3) {
-      0 => restart(edit disk, 1, usual)
-      1 => new_table(1, usual)
-      else => Table(1, [9; 16], usual)
+      0 => restart(edit disk, 1, compact)
+      1 => new_table(1, compact)
+      else => Table(1, [9; 16], compact)
     }
 
-    client.tick(usual.quiet_period())
+    client.tick(compact.quiet_period())
   }
 
   client.listen(5000)

@@ -1,7 +1,7 @@
 import conntable { Output }
 import ./helpers {
-  accepted, answer, begin, boot, client_end, establish, new_server, new_table, run_alone, sent,
-  server_end, small,
+  accepted, answer, begin, boot, client_end, establish, new_server, new_table, reset_from,
+  run_alone, sent, server_end, small,
 }
 
 test "a new table begins nothing until a quiet period has passed" {
@@ -45,7 +45,7 @@ test "a peer that reboots and reuses its ports and its tag gets a new connection
 test "a reset for a connection from before a reboot doesn't end a connect that has its tag" {
   var client = new_table(1), server = new_server()
   (ours, _) = establish(edit client, edit server)
-  reset = client.abort(ours) else panic("there was a peer")
+  reset = reset_from(edit client, ours)
 
   server = new_server()
   (later, open) = server.connect(80, client_end)

@@ -1,14 +1,15 @@
 import conntable { Output, Packet, Settings }
 import ./helpers {
-  answer, begin, client_end, establish, new_server, new_table, pass, server_end, small,
+  accepted, answer, begin, client_end, establish, new_server, new_table, pass, reset_from,
+  server_end, small,
 }
 
 test "an abort resets the peer, and so does the peer's next packet" {
   var client = new_table(1), server = new_server()
   (ours, confirm) = begin(edit client, edit server)
   ack = answer(edit server, confirm)
-  theirs = helpers.accepted(edit server)
-  reset = client.abort(ours) else panic("there was a peer")
+  theirs = accepted(edit server)
+  reset = reset_from(edit client, ours)
   expect client.state(ours) is none and client.abort(ours) is none
   expect answer(edit client, ack) == reset
   expect server.receive(reset) == Output { event: :ended(theirs, :reset) }
@@ -27,14 +28,14 @@ test "a connection that's reset in the queue is never handed over" {
   var client = new_table(1), server = new_server()
   (ours, confirm) = begin(edit client, edit server)
   _ = server.receive(confirm)
-  expect server.receive(client.abort(ours) else panic("there was a peer")) == Output {}
+  expect server.receive(reset_from(edit client, ours)) == Output {}
   expect server.accept() is none and answer(edit server, confirm).kind == :reset
 }
 
 test "a reset needs both tags" {
   var client = new_table(1), server = new_server()
   (ours, theirs) = establish(edit client, edit server)
-  reset = client.abort(ours) else panic("there was a peer")
+  reset = reset_from(edit client, ours)
   expect server.receive(Packet { ..reset, from_tag: reset.from_tag +% 2 }) == Output {}
   expect server.receive(Packet { ..reset, to_tag: reset.to_tag +% 2 }) == Output {}
   expect server.state(theirs) == :established
@@ -61,7 +62,7 @@ test "a confirm that was reset for lack of a listener can't succeed later" {
 test "neither end can reuse the ports until the quiet period is over" {
   var client = new_table(1), server = new_server()
   (_, theirs) = establish(edit client, edit server)
-  _ = client.receive(server.abort(theirs) else panic("there was a peer"))
+  _ = client.receive(reset_from(edit server, theirs))
   (_, open) = client.connect(5000, server_end)
   pass(edit server, small.quiet_period())
   expect server.connect(80, client_end) fails :quiet
@@ -92,7 +93,7 @@ test "with max_quiet reached, connections can still end but can't begin" {
 test "a reset that overtakes its confirm ends the half-open connection" {
   var client = new_table(1), server = new_server()
   (ours, confirm) = begin(edit client, edit server)
-  expect server.receive(client.abort(ours) else panic("there was a peer")) == Output {}
+  expect server.receive(reset_from(edit client, ours)) == Output {}
   expect server.counts().half_open == 0
   expect answer(edit server, confirm).kind == :reset and server.accept() is none
 }
@@ -100,7 +101,7 @@ test "a reset that overtakes its confirm ends the half-open connection" {
 test "an aborted connection's confirm doesn't complete a later connect on its ports" {
   var client = new_table(1), server = new_server()
   (ours, confirm) = begin(edit client, edit server)
-  _ = server.receive(client.abort(ours) else panic("there was a peer"))
+  _ = server.receive(reset_from(edit client, ours))
   pass(edit server, 1s)
   (later, open) = server.connect(80, client_end)
   expect open.from_tag != confirm.to_tag
@@ -121,7 +122,7 @@ test "a connection whose opener's reset was lost is accepted, and then reset" {
   (ours, confirm) = begin(edit client, edit server)
   _ = client.abort(ours)
   ack = answer(edit server, confirm)
-  theirs = helpers.accepted(edit server)
+  theirs = accepted(edit server)
   expect server.receive(answer(edit client, ack)) == Output { event: :ended(theirs, :reset) }
   expect answer(edit server, confirm).kind == :reset and server.accept() is none
 }
@@ -129,7 +130,7 @@ test "a connection whose opener's reset was lost is accepted, and then reset" {
 test "a connect that has heard a reset doesn't pair with its sender" {
   var client = new_table(1), server = new_server()
   (ours, confirm) = begin(edit client, edit server)
-  reset = client.abort(ours) else panic("there was a peer")
+  reset = reset_from(edit client, ours)
   (later, _) = server.connect(80, client_end)
   expect server.receive(reset) == Output {}
   expect server.receive(confirm).event is none and server.state(later) == :opening

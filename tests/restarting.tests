@@ -1,11 +1,8 @@
 import conntable { Counts, Endpoint, Output, Packet, Settings, Table, note_size }
 import ./helpers {
-  accepted, answer, begin, client_end, establish, new_server, new_table, open_from, pass, restart,
-  run_alone, sent, server_end, store_note,
+  accepted, answer, begin, client_end, establish, new_server, new_table, open_from, pass,
+  reset_from, restart, run_alone, sent, server_end, short_notes, store_note, usual,
 }
-
-const usual = Settings { max_packet_lifetime: 2s }
-const four = Settings { ..usual, allowance: 4 }
 
 fn first_note(host: u32) -> [u8; note_size] {
   var table = new_table(host, usual)
@@ -103,7 +100,9 @@ test "no tag repeats in a thousand restarts, wherever the crashes fall" {
 }
 
 test "opens use up a note, and are offered again once a new one is reported" {
-  var disk = first_note(2), server = restart(edit disk, 2, four), client = new_table(1, usual)
+  var disk = first_note(2)
+  var server = restart(edit disk, 2, short_notes)
+  var client = new_table(1, usual)
   server.listen(80)
   (_, open) = client.connect(1, server_end)
   offer = answer(edit server, open)
@@ -127,7 +126,7 @@ test "opens use up a note, and are offered again once a new one is reported" {
 }
 
 test "a note's allowance counts from when it was taken, and an older note can't replace it" {
-  var disk = first_note(1), table = restart(edit disk, 1, four)
+  var disk = first_note(1), table = restart(edit disk, 1, short_notes)
   _ = table.connect(1, server_end)
   a = table.take_note()
   for port in u16(2)..=3 { _ = table.connect(port, server_end) }
@@ -143,13 +142,13 @@ test "a note's allowance counts from when it was taken, and an older note can't 
 
 test "the notes of a host's earlier and later tables don't make this one ready" {
   made_from = first_note(1)
-  var table = Table.from_note(made_from, 1, four), disk = table.take_note()
-  var twin = Table.from_note(made_from, 1, four)
+  var table = Table.from_note(made_from, 1, short_notes), disk = table.take_note()
+  var twin = Table.from_note(made_from, 1, short_notes)
   expect twin.report_stored(disk) fails :other_table
   _ = store_note(edit twin)
   _ = twin.connect(1, server_end)
-  smaller = Table.from_note(made_from, 1, Settings { ..four, allowance: 3 }).take_note()
-  _ = restart(edit disk, 1, four)
+  smaller = Table.from_note(made_from, 1, Settings { ..short_notes, allowance: 3 }).take_note()
+  _ = restart(edit disk, 1, short_notes)
   for other in [made_from, twin.take_note(), smaller, disk] {
     expect table.report_stored(other) fails :other_table
   }
@@ -196,14 +195,16 @@ test "a peer's ports still rest after we restart" {
 }
 
 test "a restart repeats no tag of an ordinary table that had the same secret since the note" {
-  var earlier = new_table(1, four), disk = store_note(edit earlier), between = new_table(1, four)
+  var earlier = new_table(1, short_notes)
+  var disk = store_note(edit earlier)
+  var between = new_table(1, short_notes)
   used = List.filled_by(9, _ => {
     (connection, open) = between.connect(5000, server_end) catch _ { panic("the ports are free") }
     _ = between.abort(connection)
     open.from_tag
   })
 
-  expect not used.has(restart(edit disk, 1, four).connect(5000, server_end).1.from_tag)
+  expect not used.has(restart(edit disk, 1, short_notes).connect(5000, server_end).1.from_tag)
 }
 
 test "a connect pairs with none of the attempts that a restarting peer has reset" {
@@ -213,7 +214,7 @@ test "a connect pairs with none of the attempts that a restarting peer has reset
     var client = restart(edit disk, 1, usual)
     (attempt, _) = begin(edit client, edit server)
     late_offers.push(answer(edit client, open))
-    expect server.receive(client.abort(attempt) else panic("there was a peer")) == Output {}
+    expect server.receive(reset_from(edit client, attempt)) == Output {}
   }
 
   pass(edit server, each(0s, usual.max_packet_lifetime))

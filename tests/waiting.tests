@@ -1,6 +1,6 @@
 import conntable { Output, Settings }
 import ./helpers {
-  answer, begin, establish, new_server, new_table, pass, run_alone, sent, server_end, small,
+  answer, begin, establish, new_server, new_table, pass, run_alone, sent, server_end, small, usual,
 }
 
 test "an open is retried ever more slowly, and then times out" {
@@ -15,7 +15,7 @@ test "an open is retried ever more slowly, and then times out" {
 }
 
 test "the next deadline is a time on the table's clock" {
-  var client = new_table(1, Settings { ..small, max_packet_lifetime: 2s })
+  var client = new_table(1, usual)
   _ = client.connect(5000, server_end)
   expect client.now == 14s and client.next_deadline() == 14_200ms
 }
