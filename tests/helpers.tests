@@ -71,6 +71,13 @@ pub fn answer(edit table: Table, packet: Packet) -> Packet { sent(table.receive(
 
 pub fn accepted(edit table: Table) -> Connection { table.accept() else panic("nothing to accept") }
 
+// Accepts every connection that's waiting, and returns how many there were.
+pub fn accept_all(edit table: Table) -> Int {
+  var count = 0
+  while table.accept() is not none { count += 1 }
+  count
+}
+
 // Aborts a connection that has a peer, and returns the reset for that peer.
 pub fn reset_from(edit table: Table, connection: Connection) -> Packet {
   table.abort(connection) else panic("there was no peer to reset")

@@ -1,63 +1,11 @@
 // Connects that have a time limit of their own.
 
-import conntable { BadLimit, Counts, Event, Kind, Output, Packet, Table }
+import conntable { BadLimit, Counts, Kind, Output, Packet, Table }
 import ./helpers {
-  accepted, answer, begin, boot, client_end, connect_by, establish, new_server, new_table, pass,
-  reset_from, restart, run_alone, sent, server_end, short_notes, store_note, usual,
+  accept_all, accepted, answer, begin, boot, client_end, connect_by, establish, new_server,
+  new_table, pass, reset_from, restart, run_alone, sent, server_end, short_notes, store_note, usual,
 }
-
-// Two tables on an instant wire, and what the client has sent and been told, by the millisecond.
-type Run {
-  client: Table,
-  server: Table,
-  is_cut: Bool = false,
-  confirms_to_lose: Int = 0,
-  now_ms: Int = 0,
-  sent: List<(Int, Kind)> = [],
-  events: List<(Int, Event)> = [],
-}
-
-fn Run.new() -> Run {
-  Run { client: new_table(1, usual), server: new_server(usual) }
-}
-
-fn Run.connect(edit self, limit: Duration?, port: u16 = 5000) -> conntable.Connection {
-  (connection, open) = connect_by(edit @client, limit, port)
-  @from_client(Output { send: open })
-  connection
-}
-
-fn Run.from_client(edit self, output: Output) {
-  if output.event is some(event) { @events.push((@now_ms, event)) }
-  packet = output.send else return
-  @sent.push((@now_ms, packet.kind))
-  if packet.kind is :confirm and @confirms_to_lose > 0 {
-    @confirms_to_lose -= 1
-  } else if not @is_cut {
-    @from_server(@server.receive(packet))
-  }
-}
-
-fn Run.from_server(edit self, output: Output) {
-  if output.send is some(packet) and not @is_cut { @from_client(@client.receive(packet)) }
-}
-
-// Ticks both tables every millisecond.
-fn Run.until(edit self, end: Duration) {
-  while @now_ms < end.ms() {
-    @now_ms += 1
-    @client.tick(@client.now + 1ms)
-    @server.tick(@server.now + 1ms)
-    while @client.next_due() is some(output) { @from_client(output) }
-    while @server.next_due() is some(output) { @from_server(output) }
-  }
-}
-
-fn Run.accept_all(edit self) -> Int {
-  var count = 0
-  while @server.accept() is not none { count += 1 }
-  count
-}
+import ./run { Run }
 
 test "an unanswered connect ends at its limit, and its ports are free at once" {
   var run = Run { ..Run(), is_cut: true }
@@ -65,8 +13,8 @@ test "an unanswered connect ends at its limit, and its ports are free at once" {
   run.until(999ms)
   expect run.client.state(ours) == :opening
   run.until(1s)
-  expect run.events == [(1000, :ended(ours, :timed_out))]
-  expect run.sent == [(0, :open), (200, :open), (600, :open)]
+  expect run.client_events == [(1000, :ended(ours, :timed_out))]
+  expect run.client_sent == [(0, :open), (200, :open), (600, :open)]
   expect run.client.state(run.connect(none)) == :opening
 }
 
@@ -76,7 +24,8 @@ test "a long limit outlasts a new server's wait, and a lost confirm too" {
   run.server.listen(80)
   ours = run.connect(30s)
   run.until(31s)
-  expect run.events == [(connected_at, :connected(ours))] and run.accept_all() == 1
+  expect run.client_events == [(connected_at, :connected(ours))]
+    and accept_all(edit run.server) == 1
 }
 
 test "a connect with no limit doesn't outlast a new server's wait" {
@@ -84,7 +33,8 @@ test "a connect with no limit doesn't outlast a new server's wait" {
   run.server.listen(80)
   ours = run.connect(none)
   run.until(31s)
-  expect run.events == [(10_000, :ended(ours, :timed_out))] and run.accept_all() == 0
+  expect run.client_events == [(10_000, :ended(ours, :timed_out))]
+    and accept_all(edit run.server) == 0
 }
 
 test "a restarted client waits out the server's resting ports, for one handshake" {
@@ -96,7 +46,7 @@ test "a restarted client waits out the server's resting ports, for one handshake
   var run = Run { client: restart(edit disk, 1, short_notes), server }
   ours = run.connect(30s)
   run.until(31s)
-  expect run.events == [(14_200, :connected(ours))] and run.accept_all() == 1
+  expect run.client_events == [(14_200, :connected(ours))] and accept_all(edit run.server) == 1
   expect run.client.handshakes_left() == 3
 }
 
@@ -106,9 +56,9 @@ test "connects that are made together each keep their own time" {
   var run = Run { ..Run(), is_cut: true }
   (short, plain, long) = (run.connect(50ms, 1), run.connect(none, 2), run.connect(1h, 3))
   run.until(200ms)
-  expect run.sent == [(0, :open), (0, :open), (0, :open), (200, :open), (200, :open)]
+  expect run.client_sent == [(0, :open), (0, :open), (0, :open), (200, :open), (200, :open)]
   run.until(1h)
-  expect run.events == [
+  expect run.client_events == [
     (50, :ended(short, :timed_out)),
     (10_000, :ended(plain, :timed_out)),
     (3_600_000, :ended(long, :timed_out)),
@@ -119,8 +69,9 @@ test "a connect that has taken an offer ends at its limit with a reset, and its 
   var run = Run { ..Run(), confirms_to_lose: 99 }
   ours = run.connect(1s)
   run.until(14s)
-  expect run.events == [(1000, :ended(ours, :timed_out))]
-  expect run.sent == [(0, :open), (0, :confirm), (200, :confirm), (600, :confirm), (1000, :reset)]
+  expect run.client_events == [(1000, :ended(ours, :timed_out))]
+  expect run.client_sent
+    == [(0, :open), (0, :confirm), (200, :confirm), (600, :confirm), (1000, :reset)]
   expect run.client.connect(5000, server_end) fails :quiet
 }
 
@@ -132,7 +83,7 @@ test "once it's connected, a close goes by the table's timeout" {
   run.is_cut = true
   run.from_client(Output { send: run.client.close(ours) })
   run.until(16s)
-  expect run.events == [(0, :connected(ours)), (15_000, :ended(ours, :timed_out))]
+  expect run.client_events == [(0, :connected(ours)), (15_000, :ended(ours, :timed_out))]
 }
 
 test "once it's connected, a probe goes by the table's timeout" {
@@ -140,14 +91,14 @@ test "once it's connected, a probe goes by the table's timeout" {
   ours = run.connect(each(1s, 1h))
   run.is_cut = true
   run.until(41s)
-  expect run.events == [(0, :connected(ours)), (40_000, :ended(ours, :timed_out))]
+  expect run.client_events == [(0, :connected(ours)), (40_000, :ended(ours, :timed_out))]
 }
 
 test "a refusal ends a connect at once, whatever its limit" {
   var run = Run()
   run.server.stop_listening(80)
   ours = run.connect(1h)
-  expect run.events == [(0, :ended(ours, :refused))]
+  expect run.client_events == [(0, :ended(ours, :refused))]
 }
 
 test "a limit that's out of range is refused first, and changes nothing" {
@@ -228,7 +179,7 @@ test "a long limit confirms for one timeout, lets those confirms arrive, and the
   ours = run.connect(16s)
   run.is_cut = true
   run.until(20s)
-  expect run.sent.filter(timed => timed.0 > 7000) == [
+  expect run.client_sent.filter(timed => timed.0 > 7000) == [
     (7800, :confirm),
     (9400, :confirm),
     (12_600, :probe),
@@ -236,7 +187,7 @@ test "a long limit confirms for one timeout, lets those confirms arrive, and the
     (15_800, :probe),
     (16_000, :reset),
   ]
-  expect run.events == [(16_000, :ended(ours, :timed_out))]
+  expect run.client_events == [(16_000, :ended(ours, :timed_out))]
 }
 
 test "that timeout counts from the offer" {
@@ -244,7 +195,8 @@ test "that timeout counts from the offer" {
   run.server.listen(80)
   ours = run.connect(30s)
   run.until(31s)
-  expect run.events == [(14_200 + 9400, :connected(ours))] and run.accept_all() == 1
+  expect run.client_events == [(14_200 + 9400, :connected(ours))]
+    and accept_all(edit run.server) == 1
 }
 
 test "after a long outage, it's connected if a confirm got through, and reset if none did" {
@@ -256,9 +208,9 @@ test "after a long outage, it's connected if a confirm got through, and reset if
   run.until(20s)
   run.is_cut = false
   run.until(1m)
-  expect run.events
+  expect run.client_events
     == [(20_600, if is_confirmed { :connected(ours) } else { :ended(ours, :reset) })]
-  expect run.accept_all() == Int(is_confirmed)
+  expect accept_all(edit run.server) == Int(is_confirmed)
 }
 
 test "a packet at the limit is too late, even if it's received before next_due" {
@@ -297,9 +249,9 @@ test "a stalled connect with no limit doesn't make a second connection at a rebo
 
   last = client.next_due() else panic("it's due")
   expect last.event == :ended(ours, :timed_out) and server.receive(sent(last)) == Output {}
-  var run = Run { client: server, server: client }
+  var run = Run { client, server }
   run.until(20s)
-  expect run.events == [(10_000, :ended(theirs, :timed_out))]
+  expect run.server_events == [(10_000, :ended(theirs, :timed_out))]
 }
 
 test "with no limit, an ack is too late once a tick has reached the timeout" {
@@ -325,11 +277,10 @@ test "a connect that the peer has reset connects once that has rebooted, with an
   (ours, _) = server.connect_within(80, client_end, 1h)
   expect server.receive(reset_from(edit client, attempt)) == Output {}
 
-  // From here on, it's the server that plays the run's client.
-  var run = Run { client: server, server: Table(1, [u8(each(1, 9)); 16], usual) }
-  run.server.listen(5000)
+  var run = Run { client: Table(1, [u8(each(1, 9)); 16], usual), server }
+  run.client.listen(5000)
   run.until(20s)
-  expect run.events == [(14_200, :connected(ours))] and run.accept_all() == 1
+  expect run.server_events == [(14_200, :connected(ours))] and accept_all(edit run.client) == 1
 }
 
 test "a full server has to make room while a connect still confirms, whatever its limit" {
@@ -337,15 +288,15 @@ test "a full server has to make room while a connect still confirms, whatever it
   var run = Run()
   for port in 0..usual.backlog { _ = run.connect(none, u16(port)) }
 
-  run.events.clear()
+  run.client_events.clear()
   ours = run.connect(1m)
   run.until(room_at)
   _ = accepted(edit run.server)
   run.until(12_600ms)
   if is_in_time {
-    expect run.events == [(9400, :connected(ours))]
+    expect run.client_events == [(9400, :connected(ours))]
   } else {
     again = run.connect(1m)
-    expect run.events == [(12_600, :ended(ours, :reset)), (12_600, :connected(again))]
+    expect run.client_events == [(12_600, :ended(ours, :reset)), (12_600, :connected(again))]
   }
 }
