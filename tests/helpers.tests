@@ -43,6 +43,12 @@ pub fn store_note(edit table: Table) -> [u8; conntable.note_size] {
   note
 }
 
+// Returns the note that a host's first table has stored.
+pub fn first_note(host: u32) -> [u8; conntable.note_size] {
+  var table = new_table(host, usual)
+  store_note(edit table)
+}
+
 // Makes a table from the note on a disk, and stores and reports its own.
 pub fn restart(
   edit disk: [u8; conntable.note_size],

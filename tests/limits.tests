@@ -1,9 +1,9 @@
 // Connects that have a time limit of their own.
 
-import conntable { BadLimit, Counts, Kind, Output, Packet, Table }
+import conntable { BadLimit, Counts, Kind, Output, Packet }
 import ./helpers {
   accept_all, accepted, answer, begin, boot, client_end, connect_by, establish, new_server,
-  new_table, pass, reset_from, restart, run_alone, sent, server_end, short_notes, store_note, usual,
+  new_table, pass, restart, run_alone, sent, server_end, short_notes, store_note, usual,
 }
 import ./run { Run }
 
@@ -269,18 +269,6 @@ test "with no limit, an ack is too late once a tick has reached the timeout" {
   } else {
     expect output.event == :connected(ours) and client.next_due() is none
   }
-}
-
-test "a connect that the peer has reset connects once that has rebooted, with any secret" {
-  var client = new_table(1, usual), server = new_server(usual)
-  (attempt, _) = begin(edit client, edit server)
-  (ours, _) = server.connect_within(80, client_end, 1h)
-  expect server.receive(reset_from(edit client, attempt)) == Output {}
-
-  var run = Run { client: Table(1, [u8(each(1, 9)); 16], usual), server }
-  run.client.listen(5000)
-  run.until(20s)
-  expect run.server_events == [(14_200, :connected(ours))] and accept_all(edit run.client) == 1
 }
 
 test "a full server has to make room while a connect still confirms, whatever its limit" {

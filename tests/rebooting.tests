@@ -1,7 +1,7 @@
 import conntable { Output }
 import ./helpers {
-  accepted, answer, begin, boot, client_end, establish, new_server, new_table, reset_from,
-  run_alone, sent, server_end, small,
+  accepted, answer, begin, boot, client_end, establish, new_server, new_table, run_alone, sent,
+  server_end, small,
 }
 
 test "a new table begins nothing until a quiet period has passed" {
@@ -40,17 +40,6 @@ test "a peer that reboots and reuses its ports and its tag gets a new connection
   expect client.receive(ack).event == :connected(ours)
   later = accepted(edit server)
   expect later != earlier and server.state(earlier) is none and server.abort(earlier) is none
-}
-
-test "a reset for a connection from before a reboot doesn't end a connect that has its tag" {
-  var client = new_table(1), server = new_server()
-  (ours, _) = establish(edit client, edit server)
-  reset = reset_from(edit client, ours)
-
-  server = new_server()
-  (later, open) = server.connect(80, client_end)
-  expect open.from_tag == reset.to_tag
-  expect server.receive(reset) == Output {} and server.state(later) == :opening
 }
 
 test "a stray open doesn't harm a connection whose peer is alive" {

@@ -90,52 +90,6 @@ test "with max_quiet reached, connections can still end but can't begin" {
   _ = client.connect(5, server_end)
 }
 
-test "a reset that overtakes its confirm ends the half-open connection" {
-  var client = new_table(1), server = new_server()
-  (ours, confirm) = begin(edit client, edit server)
-  expect server.receive(reset_from(edit client, ours)) == Output {}
-  expect server.counts().half_open == 0
-  expect answer(edit server, confirm).kind == :reset and server.accept() is none
-}
-
-test "an aborted connection's confirm doesn't complete a later connect on its ports" {
-  var client = new_table(1), server = new_server()
-  (ours, confirm) = begin(edit client, edit server)
-  _ = server.receive(reset_from(edit client, ours))
-  pass(edit server, 1s)
-  (later, open) = server.connect(80, client_end)
-  expect open.from_tag != confirm.to_tag
-  expect server.receive(confirm).event is none and server.state(later) == :opening
-}
-
-test "an aborted connection's confirm doesn't complete a later connect if the reset is lost" {
-  var client = new_table(1), server = new_server()
-  (ours, confirm) = begin(edit client, edit server)
-  _ = client.abort(ours)
-  pass(edit server, 1s)
-  (later, _) = server.connect(80, client_end)
-  expect server.receive(confirm).event is none and server.state(later) == :opening
-}
-
-test "a connection whose opener's reset was lost is accepted, and then reset" {
-  var client = new_table(1), server = new_server()
-  (ours, confirm) = begin(edit client, edit server)
-  _ = client.abort(ours)
-  ack = answer(edit server, confirm)
-  theirs = accepted(edit server)
-  expect server.receive(answer(edit client, ack)) == Output { event: :ended(theirs, :reset) }
-  expect answer(edit server, confirm).kind == :reset and server.accept() is none
-}
-
-test "a connect that has heard a reset doesn't pair with its sender" {
-  var client = new_table(1), server = new_server()
-  (ours, confirm) = begin(edit client, edit server)
-  reset = reset_from(edit client, ours)
-  (later, _) = server.connect(80, client_end)
-  expect server.receive(reset) == Output {}
-  expect server.receive(confirm).event is none and server.state(later) == :opening
-}
-
 test "a reset that guesses the tag leaves a half-open connection alone" {
   var client = new_table(1), server = new_server()
   (_, confirm) = begin(edit client, edit server)

@@ -1,12 +1,7 @@
-import conntable { Counts, Endpoint, Output, Packet, Settings, Table, note_size }
+import conntable { Counts, Endpoint, Output, Settings, Table, note_size }
 import ./helpers {
-  accepted, answer, begin, client_end, establish, new_server, new_table, open_from, pass,
-  reset_from, restart, run_alone, sent, server_end, short_notes, store_note, usual,
-}
-
-fn first_note(host: u32) -> [u8; note_size] {
-  var table = new_table(host, usual)
-  store_note(edit table)
+  accepted, answer, begin, client_end, establish, first_note, new_server, new_table, open_from,
+  restart, run_alone, sent, server_end, short_notes, store_note, usual,
 }
 
 test "a table from a note waits until its own note is reported, and no longer" {
@@ -205,25 +200,4 @@ test "a restart repeats no tag of an ordinary table that had the same secret sin
   })
 
   expect not used.has(restart(edit disk, 1, short_notes).connect(5000, server_end).1.from_tag)
-}
-
-test "a connect pairs with none of the attempts that a restarting peer has reset" {
-  var server = new_table(2, usual), disk = first_note(1), late_offers = List<Packet>()
-  (ours, open) = server.connect(80, client_end)
-  for _ in 0..each(2, 3) {
-    var client = restart(edit disk, 1, usual)
-    (attempt, _) = begin(edit client, edit server)
-    late_offers.push(answer(edit client, open))
-    expect server.receive(reset_from(edit client, attempt)) == Output {}
-  }
-
-  pass(edit server, each(0s, usual.max_packet_lifetime))
-  for offer in late_offers { expect server.receive(offer).send?.kind != :confirm }
-
-  // Once those are gone, it pairs with a peer that's still there.
-  pass(edit server, usual.max_packet_lifetime + 1us - (server.now - usual.quiet_period()))
-  var client = restart(edit disk, 1, usual)
-  (theirs, confirm) = begin(edit client, edit server)
-  expect client.receive(answer(edit server, answer(edit client, open))).event == :connected(theirs)
-  expect server.receive(confirm).event == :connected(ours)
 }

@@ -1,12 +1,16 @@
-// A server that reboots with the same secret offers its old tags again. So a reset for a half-open
-// record's tag may be its opener's, or may be from a connection that outlasted the reboot.
+// Resets that reach a handshake from an attempt or a connection that's over: first at a half-open
+// record, and then at a connect.
+//
+// A server that reboots with the same secret offers its old tags again. So a reset for a
+// handshake's tag may be its opener's, or may be from a connection that outlasted the reboot.
 
 import conntable { Output, Packet, Settings, Table }
 import random
 import ./helpers {
-  answer, begin, client_end, establish, new_server, new_table, open_from, pass, reset_from, restart,
-  server_end, store_note, usual,
+  accept_all, accepted, answer, begin, client_end, establish, first_note, new_server, new_table,
+  open_from, pass, reset_from, restart, server_end, store_note, usual,
 }
+import ./run { Run }
 
 // The generated tests make many tables, and these are quick to make.
 const compact = Settings { ..usual, max_half_open: 4, max_quiet: 4 }
@@ -23,6 +27,24 @@ fn Scene.new() -> Scene {
   old_reset = reset_from(edit client, earlier)
   client = restart(edit disk, 1, compact)
   Scene { client, server, disk, old_reset }
+}
+
+test "a reset that overtakes its confirm ends the half-open connection" {
+  var client = new_table(1), server = new_server()
+  (ours, confirm) = begin(edit client, edit server)
+  expect server.receive(reset_from(edit client, ours)) == Output {}
+  expect server.counts().half_open == 0
+  expect answer(edit server, confirm).kind == :reset and server.accept() is none
+}
+
+test "a connection whose opener's reset was lost is accepted, and then reset" {
+  var client = new_table(1), server = new_server()
+  (ours, confirm) = begin(edit client, edit server)
+  _ = client.abort(ours)
+  ack = answer(edit server, confirm)
+  theirs = accepted(edit server)
+  expect server.receive(answer(edit client, ack)) == Output { event: :ended(theirs, :reset) }
+  expect answer(edit server, confirm).kind == :reset and server.accept() is none
 }
 
 test "an old connection's reset doesn't end a later handshake" {
@@ -133,6 +155,78 @@ test "a reset doesn't stop the attempt that has its tag after the client's reboo
 
   client = new_table(1, compact)
   expect_to_connect(edit client, edit server, edit rng, [])
+}
+
+test "an aborted connection's confirm doesn't complete a later connect on its ports" {
+  var client = new_table(1), server = new_server()
+  (ours, confirm) = begin(edit client, edit server)
+  _ = server.receive(reset_from(edit client, ours))
+  pass(edit server, 1s)
+  (later, open) = server.connect(80, client_end)
+  expect open.from_tag != confirm.to_tag
+  expect server.receive(confirm).event is none and server.state(later) == :opening
+}
+
+test "an aborted connection's confirm doesn't complete a later connect if the reset is lost" {
+  var client = new_table(1), server = new_server()
+  (ours, confirm) = begin(edit client, edit server)
+  _ = client.abort(ours)
+  pass(edit server, 1s)
+  (later, _) = server.connect(80, client_end)
+  expect server.receive(confirm).event is none and server.state(later) == :opening
+}
+
+test "a connect that has heard a reset doesn't pair with its sender" {
+  var client = new_table(1), server = new_server()
+  (ours, confirm) = begin(edit client, edit server)
+  reset = reset_from(edit client, ours)
+  (later, _) = server.connect(80, client_end)
+  expect server.receive(reset) == Output {}
+  expect server.receive(confirm).event is none and server.state(later) == :opening
+}
+
+test "a reset for a connection from before a reboot doesn't end a connect that has its tag" {
+  var client = new_table(1), server = new_server()
+  (ours, _) = establish(edit client, edit server)
+  reset = reset_from(edit client, ours)
+
+  server = new_server()
+  (later, open) = server.connect(80, client_end)
+  expect open.from_tag == reset.to_tag
+  expect server.receive(reset) == Output {} and server.state(later) == :opening
+}
+
+test "a connect pairs with none of the attempts that a restarting peer has reset" {
+  var server = new_table(2, usual), disk = first_note(1), late_offers = List<Packet>()
+  (ours, open) = server.connect(80, client_end)
+  for _ in 0..each(2, 3) {
+    var client = restart(edit disk, 1, usual)
+    (attempt, _) = begin(edit client, edit server)
+    late_offers.push(answer(edit client, open))
+    expect server.receive(reset_from(edit client, attempt)) == Output {}
+  }
+
+  pass(edit server, each(0s, usual.max_packet_lifetime))
+  for offer in late_offers { expect server.receive(offer).send?.kind != :confirm }
+
+  // Once those are gone, it pairs with a peer that's still there.
+  pass(edit server, usual.max_packet_lifetime + 1us - (server.now - usual.quiet_period()))
+  var client = restart(edit disk, 1, usual)
+  (theirs, confirm) = begin(edit client, edit server)
+  expect client.receive(answer(edit server, answer(edit client, open))).event == :connected(theirs)
+  expect server.receive(confirm).event == :connected(ours)
+}
+
+test "a connect that the peer has reset connects once that has rebooted, with any secret" {
+  var client = new_table(1, usual), server = new_server(usual)
+  (attempt, _) = begin(edit client, edit server)
+  (ours, _) = server.connect_within(80, client_end, 1h)
+  expect server.receive(reset_from(edit client, attempt)) == Output {}
+
+  var run = Run { client: Table(1, [u8(each(1, 9)); 16], usual), server }
+  run.client.listen(5000)
+  run.until(20s)
+  expect run.server_events == [(14_200, :connected(ours))] and accept_all(edit run.client) == 1
 }
 
 // The client's attempts each find the server's connect, answer an open of its, and are aborted.
