@@ -1,3 +1,5 @@
+// Taking and reporting notes, and counting the handshakes that they cover.
+
 import conntable { NotReady, Output, Settings, Table }
 import ./helpers {
   answer, boot, client_end, establish, new_server, new_table, open_from, server_end, short_notes,

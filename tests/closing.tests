@@ -1,3 +1,5 @@
+// Closing a connection, one direction at a time.
+
 import conntable { Output }
 import ./helpers {
   accepted, answer, begin, establish, new_server, new_table, run_alone, sent, server_end, small,

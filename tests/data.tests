@@ -1,3 +1,5 @@
+// Which data and receipts are delivered.
+
 import conntable { Output }
 import ./helpers {
   accepted, answer, begin, establish, new_server, new_table, pass, reset_from, run_alone, small,

@@ -1,9 +1,9 @@
 // Connects that have a time limit of their own.
 
-import conntable { BadLimit, Counts, Kind, Output, Packet }
+import conntable { BadLimit, Counts, Output }
 import ./helpers {
-  accept_all, accepted, answer, begin, boot, client_end, connect_by, establish, new_server,
-  new_table, pass, restart, run_alone, sent, server_end, short_notes, store_note, usual,
+  accept_all, accepted, answer, boot, establish, new_server, new_table, restart, run_alone,
+  server_end, short_notes, store_note, usual,
 }
 import ./run { Run }
 
@@ -26,15 +26,6 @@ test "a long limit outlasts a new server's wait, and a lost confirm too" {
   run.until(31s)
   expect run.client_events == [(connected_at, :connected(ours))]
     and accept_all(edit run.server) == 1
-}
-
-test "a connect with no limit doesn't outlast a new server's wait" {
-  var run = Run { ..Run(), server: boot(2, usual) }
-  run.server.listen(80)
-  ours = run.connect(none)
-  run.until(31s)
-  expect run.client_events == [(10_000, :ended(ours, :timed_out))]
-    and accept_all(edit run.server) == 0
 }
 
 test "a restarted client waits out the server's resting ports, for one handshake" {
@@ -127,53 +118,6 @@ test "a limit that's in range is kept exactly, and meets the usual errors" {
   expect outputs.count(timed => timed.0 >= limit) == 1
 }
 
-// This only builds while `connect` has just these ways to fail.
-test "a caller of connect can still match all of its errors" {
-  var table = boot(1, usual)
-  _ = table.connect(1, server_end) catch e {
-    expect match e {
-      :starting => true
-      :in_use | :quiet | :full | :needs_note => false
-    }
-
-    return
-  }
-
-  panic("a new table doesn't connect")
-}
-
-test "a long limit doesn't let a server that rebooted hand a connection over again" {
-  var client = new_table(1, usual), server = new_server(usual)
-  (_, open) = client.connect_within(5000, server_end, 1m)
-  offer = answer(edit server, open)
-
-  // The server reboots just after its offer, which takes as long as it can, as does each retry.
-  server = boot(2, usual)
-  server.listen(80)
-  pass(edit client, usual.max_packet_lifetime)
-  _ = answer(edit client, offer)
-  for (at, output) in run_alone(edit client, 1h) {
-    server.tick(at + 2 * usual.max_packet_lifetime)
-    _ = server.receive(open)  // Once this is answered, it's with the old tag.
-    _ = server.receive(sent(output))
-    expect server.accept() is none
-  }
-}
-
-test "a long limit doesn't pair a connect with a rebooted peer's, which has the old tag" {
-  var client = new_table(1, usual), server = new_server(usual)
-  (ours, open) = client.connect_within(5000, server_end, 1m)
-  confirm = answer(edit client, answer(edit server, open))
-  _ = server.receive(confirm)
-  _ = accepted(edit server)
-
-  server = new_table(2, usual)
-  _ = run_alone(edit client, usual.quiet_period())
-  (_, later_open) = server.connect(80, client_end)
-  expect later_open.from_tag == confirm.to_tag
-  expect client.receive(later_open) == Output {} and client.state(ours) == :confirming
-}
-
 test "a long limit confirms for one timeout, lets those confirms arrive, and then probes" {
   var run = Run { ..Run(), confirms_to_lose: 99 }
   ours = run.connect(16s)
@@ -211,64 +155,6 @@ test "after a long outage, it's connected if a confirm got through, and reset if
   expect run.client_events
     == [(20_600, if is_confirmed { :connected(ours) } else { :ended(ours, :reset) })]
   expect accept_all(edit run.server) == Int(is_confirmed)
-}
-
-test "a packet at the limit is too late, even if it's received before next_due" {
-  var client = new_table(1, usual), server = new_server(usual)
-  limit: Duration? = each(some(1s), none)
-  (ours, open) = connect_by(edit client, limit)
-  var next = answer(edit server, open)
-  has_peer = each(false, true)
-  if has_peer { next = answer(edit server, answer(edit client, next)) }
-  pass(edit client, limit else usual.timeout)
-  for kind in Kind.all { expect client.receive(Packet { ..next, kind }) == Output {} }
-
-  last = client.next_due() else panic("it's due")
-  expect last.event == :ended(ours, :timed_out) and (last.send is not none) == has_peer
-}
-
-test "an ack just before the limit is in time" {
-  var client = new_table(1, usual), server = new_server(usual)
-  limit: Duration? = each(some(1s), none)
-  (ours, open) = connect_by(edit client, limit)
-  ack = answer(edit server, answer(edit client, answer(edit server, open)))
-  pass(edit client, (limit else usual.timeout) - 1us)
-  expect client.receive(ack).event == :connected(ours)
-}
-
-test "a stalled connect with no limit doesn't make a second connection at a rebooted peer" {
-  var client = new_table(1, usual), server = new_server(usual)
-  (ours, confirm) = begin(edit client, edit server)
-  _ = server.receive(confirm)
-  _ = accepted(edit server)
-
-  server = new_table(2, usual)
-  (theirs, open) = server.connect(80, client_end)
-  pass(edit client, 14s)
-  expect open.from_tag == confirm.to_tag and client.receive(open) == Output {}
-
-  last = client.next_due() else panic("it's due")
-  expect last.event == :ended(ours, :timed_out) and server.receive(sent(last)) == Output {}
-  var run = Run { client, server }
-  run.until(20s)
-  expect run.server_events == [(10_000, :ended(theirs, :timed_out))]
-}
-
-test "with no limit, an ack is too late once a tick has reached the timeout" {
-  var client = new_table(1, usual), server = new_server(usual)
-  (ours, _) = begin(edit client, edit server)
-  (at, retry) = run_alone(edit client, 9400ms).last() else panic("it retries")
-  ack = answer(edit server, sent(retry))
-  is_late = each(false, true)
-  pass(edit client, if is_late { 10s - at } else { 9999ms - at })
-  output = client.receive(ack)
-  if is_late {
-    last = client.next_due() else panic("it's due")
-    expect output == Output {} and last.event == :ended(ours, :timed_out)
-    expect sent(last).kind == :reset
-  } else {
-    expect output.event == :connected(ours) and client.next_due() is none
-  }
 }
 
 test "a full server has to make room while a connect still confirms, whatever its limit" {

@@ -1,6 +1,9 @@
-import conntable { Counts, Endpoint, Output, Packet }
+// Handshakes, crossed opens, the acceptance queue and floods.
+
+import conntable { Endpoint, Output, Packet }
 import ./helpers {
-  accepted, answer, begin, client_end, establish, new_server, new_table, sent, server_end,
+  accepted, answer, begin, boot, client_end, establish, new_server, new_table, sent, server_end,
+  usual,
 }
 
 test "a handshake is open, offer, confirm and ack" {
@@ -156,4 +159,19 @@ test "a connect at any point in the peer's handshake makes one connection, with 
 
   handed_over[1] += Int(tables[1].accept() is not none)
   expect in_flight.is_empty() and handed_over == [1, 1]
+}
+
+// This only builds while `connect` has just these ways to fail.
+test "a caller of connect can still match all of its errors" {
+  var table = boot(1, usual)
+  _ = table.connect(1, server_end) catch e {
+    expect match e {
+      :starting => true
+      :in_use | :quiet | :full | :needs_note => false
+    }
+
+    return
+  }
+
+  panic("a new table doesn't connect")
 }

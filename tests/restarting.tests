@@ -1,3 +1,5 @@
+// Hosts that restart from a note.
+
 import conntable { Counts, Endpoint, Output, Settings, Table, note_size }
 import ./helpers {
   accepted, answer, begin, client_end, establish, first_note, new_server, new_table, open_from,

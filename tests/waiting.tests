@@ -1,6 +1,9 @@
-import conntable { Output, Settings }
+// Retries, probes and timeouts.
+
+import conntable { Kind, Output, Packet, Settings }
 import ./helpers {
-  answer, begin, establish, new_server, new_table, pass, run_alone, sent, server_end, small, usual,
+  answer, begin, connect_by, establish, new_server, new_table, pass, run_alone, sent, server_end,
+  small, usual,
 }
 
 test "an open is retried ever more slowly, and then times out" {
@@ -71,4 +74,44 @@ test "a connection that times out in the queue is dropped without an event" {
   _ = server.receive(begin(edit client, edit server).1)
   expect run_alone(edit server, 40s).all(timed => timed.1.event is none)
   expect server.accept() is none and server.counts().quiet == 1
+}
+
+test "a packet at the limit is too late, even if it's received before next_due" {
+  var client = new_table(1, usual), server = new_server(usual)
+  limit: Duration? = each(some(1s), none)
+  (ours, open) = connect_by(edit client, limit)
+  var next = answer(edit server, open)
+  has_peer = each(false, true)
+  if has_peer { next = answer(edit server, answer(edit client, next)) }
+  pass(edit client, limit else usual.timeout)
+  for kind in Kind.all { expect client.receive(Packet { ..next, kind }) == Output {} }
+
+  last = client.next_due() else panic("it's due")
+  expect last.event == :ended(ours, :timed_out) and (last.send is not none) == has_peer
+}
+
+test "an ack just before the limit is in time" {
+  var client = new_table(1, usual), server = new_server(usual)
+  limit: Duration? = each(some(1s), none)
+  (ours, open) = connect_by(edit client, limit)
+  ack = answer(edit server, answer(edit client, answer(edit server, open)))
+  pass(edit client, (limit else usual.timeout) - 1us)
+  expect client.receive(ack).event == :connected(ours)
+}
+
+test "with no limit, an ack is too late once a tick has reached the timeout" {
+  var client = new_table(1, usual), server = new_server(usual)
+  (ours, _) = begin(edit client, edit server)
+  (at, retry) = run_alone(edit client, 9400ms).last() else panic("it retries")
+  ack = answer(edit server, sent(retry))
+  is_late = each(false, true)
+  pass(edit client, if is_late { 10s - at } else { 9999ms - at })
+  output = client.receive(ack)
+  if is_late {
+    last = client.next_due() else panic("it's due")
+    expect output == Output {} and last.event == :ended(ours, :timed_out)
+    expect sent(last).kind == :reset
+  } else {
+    expect output.event == :connected(ours) and client.next_due() is none
+  }
 }
