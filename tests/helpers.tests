@@ -118,6 +118,19 @@ pub fn establish(
   (connection, accepted(edit server))
 }
 
+// Closes the client's direction and then the server's, and returns the last close_ack undelivered.
+pub fn close_both(
+  edit client: Table,
+  edit server: Table,
+  ours: Connection,
+  theirs: Connection,
+) -> Packet {
+  _ = client.receive(answer(edit server, client.close(ours)))
+  output = client.receive(server.close(theirs))
+  expect output.event == :ended(ours, :closed)
+  sent(output)
+}
+
 pub fn pass(edit table: Table, time: Duration) { table.tick(table.now + time) }
 
 // Runs the timers for a while with nobody answering. Returns what they did, and how far in.

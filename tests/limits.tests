@@ -2,8 +2,8 @@
 
 import conntable { BadLimit, Counts, Output }
 import ./helpers {
-  accept_all, accepted, answer, boot, establish, new_server, new_table, restart, run_alone,
-  server_end, short_notes, store_note, usual,
+  accept_all, accepted, answer, boot, close_both, establish, new_server, new_table, restart,
+  run_alone, server_end, short_notes, store_note, usual,
 }
 import ./run { Run }
 
@@ -31,8 +31,8 @@ test "a long limit outlasts a new server's wait, and a lost confirm too" {
 test "a restarted client waits out the server's resting ports, for one handshake" {
   var client = new_table(1, short_notes), server = new_server(usual), disk = store_note(edit client)
   (earlier, theirs) = establish(edit client, edit server)
-  _ = client.receive(answer(edit server, client.close(earlier)))
-  expect server.receive(answer(edit client, server.close(theirs))).event == :ended(theirs, :closed)
+  close_ack = close_both(edit client, edit server, earlier, theirs)
+  expect server.receive(close_ack).event == :ended(theirs, :closed)
 
   var run = Run { client: restart(edit disk, 1, short_notes), server }
   ours = run.connect(30s)

@@ -105,6 +105,19 @@ test "a flood pushes out only the oldest half-open connections" {
   expect server.counts().awaiting_accept == 2 and server.counts().half_open == 3
 }
 
+test "a hundred thousand opens push out a real handshake, whatever its limit" {
+  (flood_size, is_kept) = each((99_999, true), (100_000, false))
+  var client = new_table(1, usual), server = new_server(usual)
+  (ours, open) = client.connect_within(5000, server_end, 1h)
+  confirm = answer(edit client, answer(edit server, open))
+  for stranger in 0..flood_size {
+    _ = server.receive(Packet { ..open, from: Endpoint { host: u32(3 + stranger), port: 1 } })
+  }
+
+  expect client.receive(answer(edit server, confirm)).event
+    == if is_kept { :connected(ours) } else { :ended(ours, :reset) }
+}
+
 test "opens that cross make one connection, in whatever order packets arrive" (picks: [u8; 12]) {
   var tables = [new_table(1), new_server()]
   (left, left_open) = tables[0].connect(5000, server_end)

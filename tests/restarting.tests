@@ -2,9 +2,10 @@
 
 import conntable { Counts, Endpoint, Output, Settings, Table, note_size }
 import ./helpers {
-  accepted, answer, begin, client_end, establish, first_note, new_server, new_table, open_from,
-  restart, run_alone, sent, server_end, short_notes, store_note, usual,
+  accepted, answer, begin, client_end, close_both, establish, first_note, new_server, new_table,
+  open_from, restart, run_alone, sent, server_end, short_notes, store_note, usual,
 }
+import ./run { Run }
 
 test "a table from a note waits until its own note is reported, and no longer" {
   var table = Table.from_note(first_note(2), 2, usual), peer = new_table(1, usual)
@@ -182,6 +183,15 @@ test "a confirm from before a restart doesn't connect the next attempt" {
   expect client.data_header(ours) fails :connecting
   expect client.receive(answer(edit server, confirm)).event == :ended(ours, :reset)
   expect server.receive(answer(edit client, old_ack)).event == :ended(theirs, :reset)
+}
+
+test "a clean close ends as reset at the server if the client restarts and its close_ack is lost" {
+  var client = new_table(1, usual), server = new_server(usual), disk = store_note(edit client)
+  (ours, theirs) = establish(edit client, edit server)
+  _ = close_both(edit client, edit server, ours, theirs)
+  var run = Run { client: restart(edit disk, 1, usual), server }
+  run.until(1s)
+  expect run.server_events == [(200, :ended(theirs, :reset))]
 }
 
 test "a peer's ports still rest after we restart" {

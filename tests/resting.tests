@@ -1,8 +1,9 @@
 // The quiet period, in which the ports of a connection that has ended rest.
 
-import conntable { Output, Settings }
+import conntable { Output, Packet, Settings }
 import ./helpers {
-  answer, client_end, establish, new_server, new_table, pass, reset_from, server_end, small,
+  answer, client_end, close_both, establish, new_server, new_table, open_from, pass, reset_from,
+  sent, server_end, small, usual,
 }
 
 test "an attempt that never found a peer can be made again at once" {
@@ -42,4 +43,26 @@ test "with max_quiet reached, connections can still end but can't begin" {
   expect client.connect(5, server_end) fails :full
   pass(edit client, small.quiet_period() + 1ms)
   _ = client.connect(5, server_end)
+}
+
+test "at max_quiet, a server makes offers but begins nothing until a quiet period is over" {
+  settings = Settings { ..usual, max_quiet: 2 }
+  var client = new_table(1, settings), server = new_server(settings)
+  for port in u16(5000)..=5001 {
+    (ours, theirs) = establish(edit client, edit server, port)
+    _ = server.receive(close_both(edit client, edit server, ours, theirs))
+  }
+
+  (wait, has_room) = each((14s, false), (14_001ms, true))
+  pass(edit server, wait)
+  open = open_from(5002)
+  offer = answer(edit server, open)
+  output = server.receive(Packet { ..open, kind: :confirm, to_tag: offer.from_tag })
+  expect offer.kind == :offer
+  if has_room {
+    expect sent(output).kind == :ack and server.connect(81, client_end).1.kind == :open
+  } else {
+    expect output == Output {}
+    expect server.connect(81, client_end) fails :full
+  }
 }

@@ -4,11 +4,11 @@
 // A server that reboots with the same secret offers its old tags again. So a reset for a
 // handshake's tag may be its opener's, or may be from a connection that outlasted the reboot.
 
-import conntable { Output, Packet, Settings, Table }
+import conntable { Kind, Output, Packet, Settings, Table }
 import random
 import ./helpers {
   accept_all, accepted, answer, begin, client_end, establish, first_note, new_server, new_table,
-  open_from, pass, reset_from, restart, server_end, store_note, usual,
+  open_from, pass, reset_from, restart, run_alone, sent, server_end, store_note, usual,
 }
 import ./run { Run }
 
@@ -85,6 +85,59 @@ test "after several strays, a record that two tags have reset is gone, whoever h
   _ = scene.server.receive(scene.old_reset)
   expect scene.client.receive(answer(edit scene.server, confirm)).event == :ended(second, :reset)
   _ = establish(edit scene.client, edit scene.server)
+}
+
+// Opens from tags 1, 3 and 5 reach a server on the same ports, and tag 3 resets. Returns the one
+// tag that they were all offered.
+fn crowd_and_reset(edit server: Table) -> u64 {
+  offered = answer(edit server, open_from(5000, tag: 1)).from_tag
+  for tag in [u64(3), 5] {
+    expect answer(edit server, open_from(5000, tag)).from_tag == offered
+  }
+
+  expect server.receive(to_server(:reset, 3, offered)) == Output {}
+  offered
+}
+
+fn to_server(kind: Kind, from_tag: u64, to_tag: u64, port: u16 = 5000) -> Packet {
+  Packet { ..open_from(port, from_tag), kind, to_tag }
+}
+
+test "after three opens, a reset stops only its sender's confirm, for one packet lifetime" {
+  (tag, wait, gets_in) = each((u64(1), 0s, true), (u64(3), 2s, false), (u64(3), 2001ms, true))
+  var server = new_server(usual)
+  offered = crowd_and_reset(edit server)
+  pass(edit server, wait)
+  reply = answer(edit server, to_server(:confirm, tag, offered))
+  expect reply.kind == if gets_in { :ack } else { :reset }
+  expect accept_all(edit server) == Int(gets_in)
+}
+
+test "after three opens, a second sender's reset within a packet lifetime ends the record" {
+  (wait, is_kept) = each((2s, false), (2001ms, true))
+  var server = new_server(usual)
+  offered = crowd_and_reset(edit server)
+  pass(edit server, wait)
+  _ = server.receive(to_server(:reset, 5, offered))
+  expect server.counts().half_open == Int(is_kept)
+  reply = answer(edit server, to_server(:confirm, 1, offered))
+  expect reply.kind == if is_kept { :ack } else { :reset }
+  expect accept_all(edit server) == Int(is_kept)
+}
+
+test "a half-open record knows nothing of the openers and resets of the one it pushed out" {
+  var server = new_server(Settings { ..usual, max_half_open: 1 })
+  _ = crowd_and_reset(edit server)
+  offered = answer(edit server, open_from(5001, tag: 3)).from_tag
+  has_reset = each(false, true)
+  if has_reset {
+    _ = server.receive(to_server(:reset, 3, offered, port: 5001))
+  }
+
+  expect server.counts().half_open == Int(not has_reset)
+  reply = answer(edit server, to_server(:confirm, 3, offered, port: 5001))
+  expect reply.kind == if has_reset { :reset } else { :ack }
+  expect accept_all(edit server) == Int(not has_reset)
 }
 
 // Gives the server a few packets, each a stray open or one of those that are still on the wire.
@@ -194,6 +247,42 @@ test "a reset for a connection from before a reboot doesn't end a connect that h
   (later, open) = server.connect(80, client_end)
   expect open.from_tag == reset.to_tag
   expect server.receive(reset) == Output {} and server.state(later) == :opening
+}
+
+fn answer_to(open: Packet, kind: Kind, from_tag: u64) -> Packet {
+  Packet { kind, from: open.to, to: open.from, from_tag, to_tag: open.from_tag }
+}
+
+test "a connect takes no offer from the tag that reset it, for one packet lifetime" {
+  (tag, wait, is_taken) = each((u64(5), 0s, true), (u64(3), 2s, false), (u64(3), 2001ms, true))
+  var client = new_table(1, usual)
+  (_, open) = client.connect_within(5000, server_end, 1m)
+  expect client.receive(answer_to(open, :reset, 3)) == Output {}
+  _ = run_alone(edit client, wait)
+  output = client.receive(answer_to(open, :offer, tag))
+  expect output
+    == if is_taken {
+      Output { send: Packet { ..open, kind: :confirm, to_tag: tag } }
+    } else {
+      Output {}
+    }
+}
+
+test "after a second tag's reset it takes no offer for that long, and then has a whole timeout" {
+  var client = new_table(1, usual)
+  (_, open) = client.connect_within(5000, server_end, 1m)
+  _ = client.receive(answer_to(open, :reset, 3))
+  _ = run_alone(edit client, 1s)
+  _ = client.receive(answer_to(open, :reset, 5))
+  _ = run_alone(edit client, 2s)
+  offer = answer_to(open, :offer, 7)
+  expect client.receive(offer) == Output {}
+  _ = run_alone(edit client, 1ms)
+  expect answer(edit client, offer).kind == :confirm
+
+  retries = run_alone(edit client, 12_600ms).map(((at, output)) => (at.ms(), sent(output).kind))
+  confirms = [200, 600, 1400, 3000, 4600, 6200, 7800, 9400].map(at => (at, Kind.confirm))
+  expect retries == confirms + [(12_600, Kind.probe)]
 }
 
 test "a connect pairs with none of the attempts that a restarting peer has reset" {
