@@ -1,15 +1,12 @@
 // Two hosts use one or three pairs of ports over and over, on a rough wire, while they reboot and
-// are flooded. A referee numbers each end of each connection, and marks every packet with who sent
-// it and when. It never looks at a tag, and a host's tags repeat after each reboot.
-// Hosts that keep notes mostly restart from one, and choose any that they're allowed to.
-//
-// A half-open record is an end too. A confirm or a `connect` gives that same end a full record. But
-// to the application a connection begins with its `connect`, and any that's over is an earlier one.
+// are flooded. The referee in referee.tests watches all that they do. Hosts that keep notes mostly
+// restart from one, and choose any that they're allowed to.
 
-import conntable { Connection, Counts, Endpoint, Event, Holding, Output, Packet, Settings, Table }
+import conntable { Connection, Counts, Endpoint, Output, Packet, Settings, State, Table }
 import random
 import ../wire { Conditions, Wire }
 import ./helpers { boot, connect_by }
+import ./referee { Marked, Referee, Seat }
 
 const step = 10ms
 
@@ -32,55 +29,20 @@ fn draw_settings(edit rng: random.Rng, pairs: Int) -> Settings {
   }
 }
 
-type EndId = Int
-
-type End {
-  partner: EndId? = none,
-  offered_by: EndId? = none,  // Whose offer it took up.
-  oldest_peer: EndId = 0,  // The peer's ends before this one were over when it called `connect`.
-  last_crash: Int,  // Packets before this serial were sent before a crash that came before it.
-  is_live: Bool = true,
-  has_closed: Bool = false,
-  limit_at: Duration? = none,      // When its connect times out, until it's connected.
-  resets_heard: List<EndId> = [],  // The ends whose last word has reached this one.
-}
-
-type Marked {
-  packet: Packet,
-  serial: Int,  // Its place among all that were sent.
-  sender: EndId? = none,
-  last_word_to: EndId? = none,  // For the reset that an end finishes with, the end that it's for.
-}
-
 type Host {
-  table: Table,
   booted_at: Duration = 0s,
-  first_serial: Int = 0,  // Packets before this were sent before it booted.
-  notes: List<[u8; conntable.note_size]> = [],  // The last one reported, and those taken since.
   wakes_at: Duration = 0s,  // It makes no call before then, and its packets are lost.
-  inherited: Int = 0,  // How many of those are from earlier tables.
+  notes: List<[u8; conntable.note_size]> = [],  // The last one reported, and those taken since.
+  inherited: Int = 0,  // How many of those notes are from earlier tables.
 }
-
-// One host's side of a pair of ports. Seat n faces seat n ^ 1.
-type Seat {
-  local: Endpoint,
-  peer: Endpoint,
-  end: EndId? = none,
-  connection: Connection? = none,  // The same end, once the application has it.
-  first_fresh_serial: Int = 0,     // Packets before this were sent before the last end was over.
-}
-
-type View { holding: Holding, state: conntable.State? }
 
 type World {
   rng: random.Rng,
   wire: Wire<Marked>,
-  hosts: [Host; 2],
-  seats: List<Seat>,
-  ends: List<End> = [],
+  tables: [Table; 2],
+  hosts: [Host; 2] = [Host {}, Host {}],
+  referee: Referee,
   now: Duration = 0s,
-  packets_sent: Int = 0,
-  clean_closes: Int = 0,
   receives_first: Bool = false,  // Whether hosts take packets before they ask what's due.
   limits: List<Duration> = [],   // What most connects choose their limit from, if there are any.
 }
@@ -112,269 +74,114 @@ fn World.new(seed: Int, pairs: Int) -> World {
   }
 
   settings = draw_settings(edit rng, pairs)
-  hosts = [
-    Host { table: listening(0, boot(0, settings)) },
-    Host { table: listening(1, boot(1, settings)) },
-  ]
-
-  var seats = List<Seat>()
-  for ports in port_pairs[..pairs] {
-    (left, right) = (Endpoint { host: 0, port: ports[0] }, Endpoint { host: 1, port: ports[1] })
-    seats.push(Seat { local: left, peer: right })
-    seats.push(Seat { local: right, peer: left })
+  World {
+    rng,
+    wire: Wire<Marked>.new(conditions, seed),
+    tables: [listening(0, boot(0, settings)), listening(1, boot(1, settings))],
+    referee: Referee(port_pairs[..pairs]),
   }
-
-  World { rng, wire: Wire<Marked>.new(conditions, seed), hosts, seats }
 }
 
-fn World.table_at(self, at: Int) -> edit Table { @hosts[at % 2].table }
+fn World.table_at(self, at: Int) -> edit Table { @tables[at % 2] }
 
 fn World.is_stalled(self, side: Int) -> Bool { @now < @hosts[side].wakes_at }
 
-fn World.find_seat(self, local: Endpoint, peer: Endpoint) -> Int? {
-  @seats.find_where(seat => seat.local == local and seat.peer == peer)
-}
-
-fn World.seat_of(self, side: Int, connection: Connection) -> Int {
-  local = Endpoint { host: u32(side), port: connection.local_port() }
-  @find_seat(local, connection.peer()) else panic("a flood's handshakes never finish")
-}
-
-fn World.view(self, at: Int) -> View {
-  seat = @seats[at]
-  View {
-    holding: conntable.holding(@table_at(at), seat.local.port, seat.peer),
-    state: if seat.connection is some(held) { @table_at(at).state(held) } else { none },
-  }
-}
+fn World.state_at(self, at: Int) -> State? { @referee.view(@tables, at).state }
 
 fn World.send(edit self, packet: Packet?) {
-  outgoing = packet else return
-  var marked = Marked { packet: outgoing, serial: @packets_sent }
-  if @find_seat(outgoing.from, outgoing.to) is some(at) and @seats[at].end is some(sender) {
-    marked.sender = sender
-    if outgoing.kind is :reset and @view(at).holding is :nothing {
-      marked.last_word_to = @ends[sender].partner else @ends[sender].offered_by
-    }
-  }
-
-  @wire.send(@now, marked)
-  @packets_sent += 1
-}
-
-fn World.last_crash(self) -> Int { max(@hosts[0].first_serial, @hosts[1].first_serial) }
-
-// Notices an end beginning or ending.
-fn World.observe(edit self, at: Int) {
-  has_end = @view(at).holding is not :nothing
-  last_crash = @last_crash()
-  edit seat = @seats[at]
-  if has_end and seat.end is none {
-    seat.end = @ends.size
-    @ends.push(End { last_crash })
-  } else if not has_end and seat.end is some(end) {
-    @ends[end].is_live = false
-    (seat.end, seat.connection, seat.first_fresh_serial) = (none, none, @packets_sent)
-  }
-}
-
-fn World.observe_host(edit self, side: Int) {
-  for at in side..@seats.size by 2 { @observe(at) }
+  if packet is some(outgoing) { @wire.send(@now, @referee.mark(@tables, outgoing)) }
 }
 
 fn World.deliver(edit self, marked: Marked) {
   side = Int(marked.packet.to.host)
   if side > 1 or @is_stalled(side) { return }
 
-  addressee = @find_seat(marked.packet.to, marked.packet.from)
-  views = List.filled_by(@seats.size, at => @view(at))
-  output = @hosts[side].table.receive(marked.packet)
-
-  // Rule 3: other flows lose nothing, except a half-open record that an open pushes out.
-  for at, before in views {
-    if at == addressee or (before.holding is :half_open and marked.packet.kind is :open) {
-      continue
-    }
-
-    expect @view(at) == before
-  }
-
-  if addressee is some(at) { @judge_arrival(at, marked, views[at], output) }
+  views = @referee.views(@tables)
+  output = @tables[side].receive(marked.packet)
+  @referee.judge_delivery(@tables, marked, views, output)
   @carry_out(side, output)
 }
 
-fn World.judge_arrival(edit self, at: Int, marked: Marked, before: View, output: Output) {
-  after = @view(at)
-  if @seats[at].end is none { @observe(at) }
-
-  // Any open may make a half-open record, since that pairs with nobody.
-  is_new_offer =
-    marked.packet.kind is :open and (before.holding, after.holding) == (:nothing, :half_open)
-
-  was_accepted = (after != before and not is_new_offer)
-    or output.event is not none
-    or output.deliver_to is not none
-    or output.send?.kind == :ack
-
-  if was_accepted { @judge_packet(at, marked) }
-  if marked.last_word_to is some(receiver) and marked.sender is some(sender) {
-    @ends[receiver].resets_heard.push(sender)
-  }
-
-  // Rule 1: a reset only ends a handshake that the peer has left. It may have restarted since.
-  if marked.packet.kind is :reset and (before.holding, after.holding) == (:half_open, :nothing) {
-    expect @view(at ^ 1).holding is :nothing or marked.serial < @hosts[(at ^ 1) % 2].first_serial
-  }
-
-  if output.deliver_to is not none { expect output.deliver_to == @seats[at].connection }
-}
-
-fn World.judge_packet(edit self, at: Int, marked: Marked) {
-  // Rule 3: an open, forged or not, does nothing to a connection.
-  expect marked.packet.kind != :open
-
-  // Rule 1: the packet isn't from the time of an earlier connection.
-  expect marked.serial >= @seats[at].first_fresh_serial
-
-  // Rule 1: it isn't from before a crash, at either host, that came before this connection.
-  receiver = @seats[at].end else panic("only an end can accept a packet")
-  expect marked.serial >= @ends[receiver].last_crash
-
-  // These may come from a host that has no connection, and don't pair anyone.
-  if marked.packet.kind is :refuse | :reset { return }
-  sender = marked.sender else return
-
-  // Rule 1: a `connect` hears nothing from a connection that was over before it was called.
-  expect sender >= @ends[receiver].oldest_peer
-
-  // Rules 1 and 10: a packet that its sender's reset has overtaken is from an end that's over.
-  expect not @ends[receiver].resets_heard.has(sender)
-
-  // An end makes its offer to any open, so that pairs nobody either.
-  if marked.packet.kind is :offer {
-    @ends[receiver].offered_by = sender
-    return
-  }
-
-  // Rules 1, 2 and 5: an end hears one other end in its life, and no second end hears that one.
-  expect (@ends[receiver].partner else sender) == sender
-  expect (@ends[sender].partner else receiver) == receiver
-  (@ends[receiver].partner, @ends[sender].partner) = (sender, receiver)
-}
-
 fn World.carry_out(edit self, side: Int, output: Output) {
-  if output.event is some(event) { @judge_event(side, event) }
+  if output.event is some(event) { @referee.judge_event(side, event, @now) }
   @send(output.send)
-  @observe_host(side)
-}
-
-fn World.judge_event(edit self, side: Int, event: Event) {
-  connection = match event {
-    :connected(about) | :peer_closed(about) | :ended(about, _) => about
-  }
-
-  seat = @seats[@seat_of(side, connection)]
-  expect connection == seat.connection
-  id = seat.end else panic("only a connection can have an event")
-  end = @ends[id]
-  partner = end.partner.map(other => @ends[other])
-
-  // Rule 8: a connect times out at its limit, and no sooner. Anything else comes before then.
-  if end.limit_at is some(limit) { expect (event is :ended(_, :timed_out)) == (@now >= limit) }
-  match event {
-    :connected(_) => @ends[id].limit_at = none
-    :peer_closed(_) => expect partner?.has_closed == true
-    :ended(_, ending) => {
-      // Rule 6: a clean close takes both. And a reset means that the peer really has gone.
-      if ending is :closed { expect end.has_closed and partner?.has_closed == true }
-      if ending is :reset { expect partner?.is_live != true }
-      @clean_closes += Int(ending is :closed)
-    }
-  }
+  @referee.observe_host(@tables, side)
 }
 
 fn World.maybe_reboot(edit self, side: Int, habits: Habits) {
   // Reboots come far more often in the middle of a connection, where they can do harm. With a note,
   // so can one while ports are resting.
-  Counts { connections, quiet, .. } = @hosts[side].table.counts()
+  Counts { connections, quiet, .. } = @tables[side].counts()
   is_idle = connections == 0 and (quiet == 0 or @hosts[side].notes.is_empty())
   if not @rng.chance(if is_idle { habits.reboot / 30.0 } else { habits.reboot }) { return }
 
-  (settings, notes) = (@hosts[side].table.settings, copy @hosts[side].notes)
+  (settings, notes) = (@tables[side].settings, copy @hosts[side].notes)
   table = if @rng.chance(0.9) and @rng.choice(notes) is some(note) {
     Table.from_note(note, u32(side), settings)
   } else {
     boot(u32(side), settings)
   }
 
-  @hosts[side] = Host {
-    table: listening(side, table),
-    booted_at: @now,
-    first_serial: @packets_sent,
-    notes,
-    inherited: notes.size,
-  }
-
-  for at in side..@seats.size by 2 { @seats[at].first_fresh_serial = @packets_sent }
-  @observe_host(side)
+  @tables[side] = listening(side, table)
+  @hosts[side] = Host { booted_at: @now, notes, inherited: notes.size }
+  @referee.observe_reboot(@tables, side)
 }
 
 // Notes are taken and reported at separate moments, so that a crash can fall anywhere.
 fn World.keep_notes(edit self, side: Int, habits: Habits) {
   edit host = @hosts[side]
-  if @rng.chance(habits.note) and (host.table.wants_note() or @rng.chance(0.05)) {
-    host.notes.push(host.table.take_note() catch conntable.NotReady(_) { return })
+  edit table = @tables[side]
+  if @rng.chance(habits.note) and (table.wants_note() or @rng.chance(0.05)) {
+    host.notes.push(table.take_note() catch conntable.NotReady(_) { return })
   }
 
   if @rng.chance(habits.note) and host.notes.size > host.inherited {
     at = host.inherited + @rng.below(host.notes.size - host.inherited)
-    host.table.report_stored(host.notes[at])
+    table.report_stored(host.notes[at])
     host.notes.remove_range(0, at)
     host.inherited = 0
   }
 }
 
 fn World.send_stray(edit self, at: Int, from: Endpoint) {
-  @send(Packet { kind: :open, from, to: @seats[at].local, from_tag: @rng.next(), to_tag: 0 })
+  @send(Packet {
+    kind: :open,
+    from,
+    to: @referee.seats[at].local,
+    from_tag: @rng.next(),
+    to_tag: 0,
+  })
 }
 
 fn World.act(edit self, at: Int, habits: Habits) {
-  Seat { local, peer, .. } = @seats[at]
+  Seat { local, peer, .. } = @referee.seats[at]
   if @rng.chance(habits.flood) {
     from = if @rng.chance(0.2) { peer } else { Endpoint { ..peer, host: u32(@rng.between(2, 99)) } }
     @send_stray(at, from)
   }
 
   if @rng.chance(habits.accept) and @table_at(at).accept() is some(connection) {
-    edit seat = @seats[@seat_of(at % 2, connection)]
-    expect seat.connection is none  // Rule 2.
-    seat.connection = connection
+    @referee.judge_accept(at % 2, connection)
   }
 
-  if @seats[at].connection is some(connection) {
+  if @referee.seats[at].connection is some(connection) {
     @use(at, connection, habits)
   } else if @rng.chance(habits.connect) {
     limit = if @limits.is_empty() or @rng.chance(0.2) { none } else { @rng.choice(@limits) }
     (connection, open) = connect_by(edit @table_at(at), limit, local.port, peer) catch _ { return }
-    @observe(at)
-    @seats[at].connection = connection
-    end = @seats[at].end else panic("it has just connected")
-    @ends[end].oldest_peer = @seats[at ^ 1].end else @ends.size
-    @ends[end].last_crash = @last_crash()
-    @ends[end].limit_at = @now + (limit else @table_at(at).settings.timeout)
+    limit_at = @now + (limit else @table_at(at).settings.timeout)
+    @referee.observe_connect(@tables, at, connection, limit_at)
     @send(open)
   }
 }
 
 fn World.use(edit self, at: Int, connection: Connection, habits: Habits) {
-  // Rule 8.
-  if @seats[at].end is some(end) and @ends[end].limit_at is some(limit) { expect @now < limit }
-
+  @referee.judge_survivor(at, @now)
   if @rng.chance(habits.abort) {
     @carry_out(at % 2, Output { send: @table_at(at).abort(connection) })
   } else if @rng.chance(habits.close) {
     @send(@table_at(at).close(connection) catch _ { return })
-    @ends[@seats[at].end else panic("it has just closed")].has_closed = true
+    @referee.observe_close(at)
   } else if @rng.chance(0.1) {
     @send(@table_at(at).data_header(connection) catch _ { return })
   } else if @rng.chance(0.05) {
@@ -383,7 +190,7 @@ fn World.use(edit self, at: Int, connection: Connection, habits: Habits) {
 }
 
 fn World.run_timers(edit self, side: Int) {
-  while @hosts[side].table.next_due() is some(output) { @carry_out(side, output) }
+  while @tables[side].next_due() is some(output) { @carry_out(side, output) }
 }
 
 fn World.run(edit self, time: Duration, habits: [Habits]) {
@@ -391,8 +198,8 @@ fn World.run(edit self, time: Duration, habits: [Habits]) {
     @now += step
     for side in 0..2 {
       if @is_stalled(side) { continue }
-      @hosts[side].table.tick(@now - @hosts[side].booted_at)
-      @observe_host(side)
+      @tables[side].tick(@now - @hosts[side].booted_at)
+      @referee.observe_host(@tables, side)
       if not @receives_first { @run_timers(side) }
     }
 
@@ -404,7 +211,7 @@ fn World.run(edit self, time: Duration, habits: [Habits]) {
       @keep_notes(side, habits[side])
     }
 
-    for at in 0..@seats.size {
+    for at in 0..@referee.seats.size {
       if not @is_stalled(at % 2) { @act(at, habits[at % 2]) }
     }
   }
@@ -465,7 +272,7 @@ test "they hold when a host aborts and restarts whenever it has found a peer" (s
   world.run(1s, [calm, calm])
   for _ in 0..2000 {
     world.run(step, [calm, calm])
-    if world.view(1).state is none | some(:opening) { continue }
+    if world.state_at(1) is none | some(:opening) { continue }
     world.act(1, Habits { ..calm, abort: 1.0 })
     world.maybe_reboot(1, Habits { ..calm, reboot: 1.0 })
   }
@@ -482,14 +289,14 @@ test "they hold when the wire is cut in a long handshake, and the peer may reboo
 
   var world = World { ..World.new(seed, 1), limits: [3s] }
   rough = world.wire.conditions
-  period = world.hosts[0].table.settings.quiet_period()
+  period = world.tables[0].settings.quiet_period()
   for _ in 0..1000 {
     habits = [world.draw_habits(false), world.draw_habits(false)].map(drawn => {
       Habits { ..drawn, reboot: 0.0 }
     })
 
     world.run(step, habits)
-    if world.view(0).state != :confirming or world.rng.chance(0.5) { continue }
+    if world.state_at(0) != :confirming or world.rng.chance(0.5) { continue }
     world.wire.conditions.loss_chance = 1.0
     world.run(world.rng.below(3) * step, habits)
     world.maybe_reboot(1, Habits { ..habits[1], reboot: 0.8 })
@@ -507,14 +314,14 @@ test "they hold when a connect stalls, and receives before it asks what's due" (
 
   var world = World { ..World.new(seed, 1), receives_first: true, limits: [300ms, 3s] }
   if world.rng.chance(0.5) { world.limits.clear() }
-  period = world.hosts[0].table.settings.quiet_period()
+  period = world.tables[0].settings.quiet_period()
   for _ in 0..1000 {
     habits = [world.draw_habits(false), world.draw_habits(false)].map(drawn => {
       Habits { ..drawn, reboot: 0.0 }
     })
 
     world.run(step, habits)
-    if world.view(0).state is not some(:opening | :confirming) or world.rng.chance(0.9) { continue }
+    if world.state_at(0) is not some(:opening | :confirming) or world.rng.chance(0.9) { continue }
     stall = world.rng.below(2 * (period / step)) * step
     world.hosts[0].wakes_at = world.now + stall
     world.run(world.rng.below(3) * step, habits)
@@ -528,16 +335,16 @@ test "they hold when a connection outlasts its peer's reboot, and then ends" (se
 
   var world = World.new(seed, 1)
   rough = world.wire.conditions
-  period = world.hosts[0].table.settings.quiet_period()
+  period = world.tables[0].settings.quiet_period()
   for _ in 0..1000 {
     habits = [world.draw_habits(true), world.draw_habits(false)].map(drawn => {
       Habits { ..drawn, reboot: 0.0, flood: 0.0 }
     })
 
     // Strays on other ports would move the peer's count on, and its tags would seldom repeat.
-    if world.rng.chance(0.1) { world.send_stray(1, from: world.seats[1].peer) }
+    if world.rng.chance(0.1) { world.send_stray(1, from: world.referee.seats[1].peer) }
     world.run(step, habits)
-    if world.view(0).state != :established { continue }
+    if world.state_at(0) != :established { continue }
 
     // Host 0 only stays unaware of the reboot if nothing reaches it.
     world.wire.conditions.loss_chance = 1.0
@@ -568,15 +375,15 @@ fn play(
   })
 
   world.run(6s, tidy)
-  for host in world.hosts {
-    counts = host.table.counts()
+  for table in world.tables {
+    counts = table.counts()
     expect counts.connections == 0 and counts.half_open == 0 and counts.quiet == 0
   }
 
   // Rule 5: both then open at once on one pair, and get one connection, which closes cleanly.
-  world.seats.truncate(2)
+  world.referee.seats.truncate(2)
   world.limits.retain(limit => limit > 200ms)
-  (ends, clean_closes) = (world.ends.size, world.clean_closes)
+  (ends, clean_closes) = (world.referee.ends_begun(), world.referee.clean_closes)
   world.run(200ms, tidy.map(habits => Habits { ..habits, connect: 1.0 }))
-  expect world.ends.size == ends + 2 and world.clean_closes == clean_closes + 2
+  expect world.referee.ends_begun() == ends + 2 and world.referee.clean_closes == clean_closes + 2
 }
