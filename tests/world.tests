@@ -86,6 +86,8 @@ fn World.table_at(self, at: Int) -> edit Table { @tables[at % 2] }
 
 fn World.is_stalled(self, side: Int) -> Bool { @now < @hosts[side].wakes_at }
 
+pub fn World.quiet_period(self) -> Duration { @tables[0].settings.quiet_period() }
+
 pub fn World.state_at(self, at: Int) -> State? { @referee.view(@tables, at).state }
 
 fn World.send(edit self, packet: Packet?) {
@@ -108,12 +110,12 @@ fn World.carry_out(edit self, side: Int, output: Output) {
   @referee.observe_host(@tables, side)
 }
 
-pub fn World.maybe_reboot(edit self, side: Int, habits: Habits) {
+pub fn World.maybe_reboot(edit self, side: Int, chance: F64) {
   // Reboots come far more often in the middle of a connection, where they can do harm. With a note,
   // so can one while ports are resting.
   Counts { connections, quiet, .. } = @tables[side].counts()
   is_idle = connections == 0 and (quiet == 0 or @hosts[side].notes.is_empty())
-  if not @rng.chance(if is_idle { habits.reboot / 30.0 } else { habits.reboot }) { return }
+  if not @rng.chance(if is_idle { chance / 30.0 } else { chance }) { return }
 
   (settings, notes) = (@tables[side].settings, copy @hosts[side].notes)
   table = if @rng.chance(0.9) and @rng.choice(notes) is some(note) {
@@ -207,7 +209,7 @@ pub fn World.run(edit self, time: Duration, habits: [Habits]) {
     for side in 0..2 {
       if @is_stalled(side) { continue }
       if @receives_first { @run_timers(side) }
-      @maybe_reboot(side, habits[side])
+      @maybe_reboot(side, habits[side].reboot)
       @keep_notes(side, habits[side])
     }
 
