@@ -4,13 +4,13 @@
 // All records last equally long, so a queue in order of age is the only timer that they need.
 
 import ./flow_map { Flow, FlowMap, Slot }
+import ./halves { Halves }
 import ./packet { Tag }
 
 // A record's age is kept in 32 bits of milliseconds, which is a little over 49 days.
 pub const longest_lifetime = 49 * 24h
 
-// The tag is in halves, since a u64's alignment would add 4 bytes of padding to each entry.
-type Record { tag_high: u32, tag_low: u32, born_ms: u32, born: ProofOnly<Duration> }
+type Record { tag: Halves, born_ms: u32, born: ProofOnly<Duration> }
 
 pub type TinyRecords {
   records: FlowMap<Record>,
@@ -37,10 +37,8 @@ pub data Kept { slot: Slot, tag: Tag, since: Duration }
 pub spec fn TinyRecords.get(self, flow: Flow) -> Kept? {
   held = try @records.get(flow)
   record = held.value
-  Kept { slot: held.slot, tag: whole_tag(record.tag_high, record.tag_low), since: record.born }
+  Kept { slot: held.slot, tag: record.tag.whole(), since: record.born }
 }
-
-spec fn whole_tag(high: u32, low: u32) -> Tag { u64(high) * (1 << 32) + low }
 
 // The flow whose record is in a slot, if any is.
 pub spec fn TinyRecords.flow_in(self, slot: Slot) -> Flow? {
@@ -57,7 +55,7 @@ pub fn TinyRecords.new(capacity: Size, lifetime: Duration, seed: [u64; 2]) -> Ti
   claim result.lifetime == lifetime and result.now == 0s
   claim every flow: Flow { result.get(flow) is none }
 
-  blank = Record { tag_high: 0, tag_low: 0, born_ms: 0, born: proof_only(0s) }
+  blank = Record { tag: Halves(0), born_ms: 0, born: proof_only(0s) }
   TinyRecords {
     records: FlowMap.new(capacity, seed, blank),
     lifetime_ms: lifetime.round_up(1ms).ms(),
@@ -81,8 +79,7 @@ pub fn TinyRecords.find(self, flow: Flow) -> Slot? {
 pub fn TinyRecords.tag_at(self, slot: Slot) -> Tag {
   claim if @flow_in(slot) is some(flow) { @get(flow)?.tag == result }
 
-  record = @records.at(slot)
-  (u64(record.tag_high) << 32) | u64(record.tag_low)
+  @records.at(slot).tag.whole()
 }
 
 // Adds a record for a flow that has none. It keeps its slot, which is less than the capacity.
@@ -93,14 +90,7 @@ pub fn TinyRecords.add(edit self, flow: Flow, tag: Tag) -> Slot {
   claim every other: Flow { (old self).get(other)?.slot != result }
   claim @get(flow) == Kept { slot: result, tag, since: @now } and @differs_only_at(old self, flow)
 
-  record = Record {
-    tag_high: u32(tag >> 32),
-    tag_low: u32.wrap(tag),
-    born_ms: u32.wrap(@now_ms),
-    born: @now,
-  }
-
-  slot = @records.add(flow, record)
+  slot = @records.add(flow, Record { tag: Halves(tag), born_ms: u32.wrap(@now_ms), born: @now })
   @records.enqueue(slot)
   slot
 }
