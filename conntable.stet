@@ -598,7 +598,7 @@ pub fn Table.receive(edit self, incoming: Packet) -> Output {
 spec fn Table.was_expecting(self, incoming: Packet) -> Bool {
   flow = flow_of(incoming)
   if @links.get(flow)?.value is some(held) {
-    incoming.to_tag == held.tag and (held.state is :opening or incoming.from_tag == held.peer_tag)
+    incoming.to_tag == held.tag and (held.state is :opening or held.peer_tag() == incoming.from_tag)
   } else {
     @half_open.get(flow)?.tag == incoming.to_tag
   }
@@ -628,7 +628,7 @@ internal fn flow_of(incoming: Packet) -> Flow {
 }
 
 fn Table.hear(edit self, slot: Slot, incoming: Packet) -> Output {
-  proved require @links.is_live(slot)
+  proved require @links.is_live(slot) and @links.at(slot).owns(incoming, @now)
 
   was_due = @links.at(slot).due
   reaction = @links.at(slot).hear(incoming, @now, @settings)
@@ -709,10 +709,10 @@ fn Table.answer_stranger(self, slot: Slot, incoming: Packet) -> Packet? {
   held = @links.at(slot)
   if held.is_past_limit(@now) { return none }
   if incoming.kind is not :open { return reset_for(incoming) }
-  if held.has_lapsed(@now, @settings) { return none }
+  if held.has_stopped_confirming(@now, @settings) { return none }
 
   // Both ends have opened at once. If we've taken up the peer's offer, it still needs ours.
-  if not held.has_peer() or (held.state is :confirming and incoming.from_tag == held.peer_tag) {
+  if not held.has_peer() or (held.state is :confirming and held.peer_tag() == incoming.from_tag) {
     return offer(incoming, held.tag)
   }
 
@@ -807,6 +807,6 @@ fn Table.packet_from(self, slot: Slot, kind: Kind) -> Packet {
     from: Endpoint { host: @host, port: flow.local_port },
     to: Endpoint { host: flow.peer_host, port: flow.peer_port },
     from_tag: @links.at(slot).tag,
-    to_tag: if @links.at(slot).has_peer() { @links.at(slot).peer_tag } else { no_tag },
+    to_tag: @links.at(slot).peer_tag() else no_tag,
   }
 }

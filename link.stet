@@ -4,7 +4,8 @@
 // a packet of its own: an offer for its open, or a confirm for its half-open record's offer. It
 // does that once, and from then on heeds only packets that have both tags.
 
-import ./packet { Kind, Packet, Tag, no_tag }
+import ./bar { Bar }
+import ./packet { Kind, Packet, Tag }
 import ./settings { Settings }
 
 // `asks` is what a state sends until it's answered. Those that ask with a probe are at rest, and
@@ -32,27 +33,37 @@ pub type Alarm = nothing | report_peer_closed | send(Kind) | give_up
 // The link has asked something, and has had no answer yet.
 type Wait { give_up_at: Duration, retry_delay: Duration }
 
+// What a link knows of its peer.
+type Peer =
+  | unknown               // It has none yet, and nobody has reset it.
+  | departed(Departures)  // It has none yet, and some attempt of the peer's has reset it.
+  | paired(Pairing)
+
+// The ports of an attempt that resets us then rest for a quiet period. So there's only a second if
+// its host restarts, or if our limit is longer than that, and a link only keeps the latest.
+type Departures {
+  latest: Bar,
+  // The earliest that we can take up an offer. By then, the earlier attempts' packets are gone.
+  offers_from: Duration,
+}
+
+// The peer's tag, and when we took it from an offer or a confirm.
+type Pairing { tag: Tag, since: Duration }
+
 pub type Link {
   pub readonly state: State,
   pub readonly tag: Tag,
-  // Until we have a peer, this is the latest one that has reset us. Its ports then rest for a quiet
-  // period, so there's only another if its host restarts, or if our limit is longer than that.
-  pub readonly peer_tag: Tag,
-  // When that peer's packets are gone, or zero if there's been none. After that its tag can only
-  // come from a new attempt, at a host that has rebooted with the same secret.
-  departed_until: Duration = 0s,
-  // The earliest that we can take up an offer, and once we have, when we did. By then, the packets
-  // of all the peers that departed before that one are gone.
-  offer_at: Duration = 0s,
+  peer: Peer,
   pub readonly is_queued: Bool = false,
   is_close_unreported: Bool = false,
   pub readonly due: Duration = 0s,
   wait: Wait? = none,
 }
+  claim (@peer is :paired(_)) == (@state is not :opening)
   // A connection keeps its tag and its first peer for life, and never goes back in the queue.
   claim every pub method {
     @tag == old @tag
-      and (if old @has_peer() { @has_peer() and @peer_tag == old @peer_tag })
+      and (if old @has_peer() { @has_peer() and @peer_tag() == old @peer_tag() })
       and (if @is_queued { old @is_queued })
   }
   // Rule 8: every handshake has a limit, and the link is due by then.
@@ -67,7 +78,7 @@ pub spec fn Link.limit_at(self) -> Duration? {
 
 // Whether it would take up any peer's offer, from a given time until its limit.
 pub spec fn Link.is_open_by(self, time: Duration) -> Bool {
-  @offer_at <= time and every offer: Packet {
+  (if @peer is :departed(departures) { departures.offers_from <= time }) and every offer: Packet {
     every later: Duration {
       if offer.kind is :offer
           and offer.to_tag == @tag
@@ -83,15 +94,20 @@ pub spec fn Link.is_open_by(self, time: Duration) -> Bool {
 pub fn Link.opening(tag: Tag, now: Duration, settings: Settings, limit: Duration) -> Link {
   wait = Wait { give_up_at: now + limit, retry_delay: settings.first_retry }
   due = min(now + wait.retry_delay, wait.give_up_at)
-  Link { state: :opening, tag, peer_tag: no_tag, due, wait }
+  Link { state: :opening, tag, peer: :unknown, due, wait }
 }
 
 // The link for a half-open connection whose peer has confirmed.
 pub fn Link.queued(tag: Tag, peer_tag: Tag, now: Duration, settings: Settings) -> Link {
-  Link { state: :established, tag, peer_tag, is_queued: true, due: now + settings.keepalive }
+  peer = Peer.paired(Pairing { tag: peer_tag, since: now })
+  Link { state: :established, tag, peer, is_queued: true, due: now + settings.keepalive }
 }
 
 pub fn Link.has_peer(self) -> Bool { @state is not :opening }
+
+pub fn Link.peer_tag(self) -> Tag? {
+  if @peer is :paired(pairing) { pairing.tag } else { none }
+}
 
 pub fn Link.can_send(self) -> Bool { @state is :established | :peer_closed }
 
@@ -109,8 +125,20 @@ pub fn Link.is_past_limit(self, now: Duration) -> Bool {
 
 // Rule 11: a quiet period only outlasts one timeout of confirming. After that the peer may have
 // rebooted and reused its tag, so a link that a long limit keeps going mustn't confirm or offer.
-pub fn Link.has_lapsed(self, now: Duration, settings: Settings) -> Bool {
-  @state is :confirming and now >= @offer_at + settings.timeout
+fn Link.confirm_deadline(self, settings: Settings) -> Duration? {
+  if @state is :confirming and @peer is :paired(pairing) {
+    pairing.since + settings.timeout
+  } else {
+    none
+  }
+}
+
+pub fn Link.has_stopped_confirming(self, now: Duration, settings: Settings) -> Bool {
+  @confirm_deadline(settings) is some(deadline) and now >= deadline
+}
+
+fn Link.are_confirms_gone(self, now: Duration, settings: Settings) -> Bool {
+  @confirm_deadline(settings) is some(deadline) and now >= deadline + settings.max_packet_lifetime
 }
 
 // Whether a packet that the link owns should go on to the transport. Nothing does before the
@@ -140,25 +168,24 @@ pub fn Link.close(edit self, now: Duration, settings: Settings) {
 // Whether a packet was sent to this connection, and not to another between the same endpoints.
 // One that's past its limit owns none.
 pub fn Link.owns(self, packet: Packet, now: Duration) -> Bool {
-  if packet.to_tag != @tag { return false }
-
-  // The limit is tested in here so that data doesn't pay for it.
-  if @is_connecting() {
-    if @is_past_limit(now) { return false }
-    if not @has_peer() {
-      if packet.kind is :offer | :confirm {
-        return packet.from_tag != @peer_tag or now >= @departed_until
-      }
-
-      return packet.kind is :refuse | :reset
-    }
+  if packet.to_tag != @tag or @is_past_limit(now) { return false }
+  if @peer is :paired(pairing) {
+    return packet.from_tag == pairing.tag and packet.kind is not :open | :refuse
   }
 
-  packet.from_tag == @peer_tag and packet.kind is not :open | :refuse
+  match packet.kind {
+    :offer | :confirm => @barred(now) != packet.from_tag
+    :refuse | :reset => true
+    else => false
+  }
+}
+
+fn Link.barred(self, now: Duration) -> Tag? {
+  if @peer is :departed(departures) { departures.latest.barred(now) } else { none }
 }
 
 pub fn Link.hear(edit self, packet: Packet, now: Duration, settings: Settings) -> Reaction {
-  require @owns(packet, now)
+  proved require @owns(packet, now)
 
   // Nothing that the peer sends closes our direction, short of a reset. And an ending is only clean
   // once we've closed too.
@@ -178,9 +205,13 @@ pub fn Link.hear(edit self, packet: Packet, now: Duration, settings: Settings) -
   }
 
   // Rule 10: if it forgets such a sender, it pairs with nobody for a packet's lifetime.
-  claim if not @has_peer() and old @departed_until > 0s and @peer_tag != old @peer_tag {
-    @offer_at == now + settings.max_packet_lifetime + 1us
+  claim if old @peer is :departed(before) and not @has_peer() {
+    @peer is :departed(after)
+      and (after.latest.tag() == before.latest.tag()
+        or after.offers_from == now + settings.max_packet_lifetime + 1us)
   }
+
+  claim if old @peer is :departed(before) and now < before.offers_from { not @has_peer() }
 
   // Rule 10: whatever it hears, it's open to any peer's offer once a packet's lifetime has passed.
   claim if not old @has_peer()
@@ -188,8 +219,6 @@ pub fn Link.hear(edit self, packet: Packet, now: Duration, settings: Settings) -
       and (old self).is_open_by(now + settings.max_packet_lifetime + 1us) {
     @is_open_by(now + settings.max_packet_lifetime + 1us)
   }
-
-  claim if now < old @offer_at { @has_peer() == old @has_peer() }
 
   had_peer = @has_peer()
   reaction = if had_peer {
@@ -221,11 +250,11 @@ pub fn Link.ring(edit self, now: Duration, settings: Settings) -> Alarm {
     @begin_wait(now, settings)
   }
 
-  if not @has_lapsed(now, settings) { return :send(@state.asks) }
+  if not @has_stopped_confirming(now, settings) { return :send(@state.asks) }
 
   // A probe finds out whether a confirm got through, and can't make a connection. One that overtook
   // a confirm would be reset though that succeeds, so it waits until they're all gone.
-  if @has_lapsed(now - settings.max_packet_lifetime, settings) { :send(:probe) } else { :nothing }
+  if @are_confirms_gone(now, settings) { :send(:probe) } else { :nothing }
 }
 
 fn Link.begin_wait(edit self, now: Duration, settings: Settings) {
@@ -293,9 +322,7 @@ fn Link.hear_first_answer(
   // A peer took up our offer and then gave up, so its confirm mustn't connect us. We carry on,
   // since the reset could also be for a connection that had our tag before a reboot.
   if packet.kind is :reset {
-    gone_at = now + settings.max_packet_lifetime + 1us
-    if @departed_until > 0s and @peer_tag != packet.from_tag { @offer_at = gone_at }
-    (@peer_tag, @departed_until) = (packet.from_tag, gone_at)
+    @peer = :departed(@departures_with(Bar(packet.from_tag, now, settings), now))
     return Reaction {}
   }
 
@@ -304,10 +331,15 @@ fn Link.hear_first_answer(
   if packet.kind is :confirm { return Reaction { reply: :open } }
 
   // This offer may be from a peer that has departed. One that's still there will answer a retry.
-  if now < @offer_at { return Reaction {} }
+  if @peer is :departed(departures) and now < departures.offers_from { return Reaction {} }
 
-  @peer_tag = packet.from_tag
-  @state = :confirming
-  @offer_at = now
+  (@state, @peer) = (:confirming, :paired(Pairing { tag: packet.from_tag, since: now }))
   Reaction { reply: :confirm }
+}
+
+// A bar on a new sender replaces the last one's, so nobody's offer is taken while it lasts.
+fn Link.departures_with(self, latest: Bar, now: Duration) -> Departures {
+  :departed(earlier) = @peer else return Departures { latest, offers_from: now }
+  if earlier.latest.tag() == latest.tag() { return Departures { ..earlier, latest } }
+  Departures { latest, offers_from: latest.lasts_until() + 1us }
 }

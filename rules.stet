@@ -76,7 +76,7 @@ spec fn Table.keeps_peers(self, before: Table) -> Bool {
   every flow: Flow {
     if before.links.get(flow)?.value is some(was) and @links.get(flow)?.value is some(held) {
       held.tag == was.tag
-        and (if was.has_peer() { held.has_peer() and held.peer_tag == was.peer_tag })
+        and (if was.has_peer() { held.has_peer() and held.peer_tag() == was.peer_tag() })
     }
   }
 }
@@ -211,7 +211,8 @@ spec fn Table.is_sent_by(self, outgoing: Packet, connection: Connection) -> Bool
     and @links.get(connection.flow)?.value is some(held)
     and held.tag == connection.tag
     and held.has_peer()
-    and (outgoing.from_tag, outgoing.to_tag) == (held.tag, held.peer_tag)
+    and outgoing.from_tag == held.tag
+    and held.peer_tag() == outgoing.to_tag
 }
 
 spec fn Table.has_just_gone_quiet(self, flow: Flow) -> Bool { @quiet.get(flow)?.since == @now }
