@@ -5,9 +5,10 @@
 pub module
 
 import ./flow_map { Flow, FlowMap, Slot }
+import ./half_open { HalfOpen }
+import ./halves { Halves }
 import ./link { Change, Link }
 import ./note { Count, Note }
-import ./openers { Openers }
 import ./packet { Tag, no_tag }
 import ./settings
 import ./tags { TagSource }
@@ -94,14 +95,12 @@ pub unique type Table {
   listening: List<u64>,  // One bit for each port.
   links: FlowMap<Link>,  // Its queue is the acceptance queue.
   timers: Timers,        // One for each link, due no later than the link is.
-  half_open: TinyRecords,
-  openers: List<Openers>,  // One for each half-open record, by its slot.
-  quiet: TinyRecords,      // It has extra room for every link, so that ending one can't fail.
+  half_open: TinyRecords<HalfOpen>,
+  // Each has its connection's tag, or `no_tag` unless that closed cleanly. There's extra room for
+  // every link, so that ending one can't fail.
+  quiet: TinyRecords<Halves>,
 }
   claim @listening.size == 65_536 / 64
-  claim every flow: Flow {
-    if @half_open.get(flow) is some(kept) { kept.slot < @openers.size }
-  }
   claim @half_open.now == @now
     and @quiet.now == @now
     and @quiet.lifetime == @settings.quiet_period()
@@ -160,9 +159,8 @@ fn empty_table(host: u32, source: TagSource, cover: Cover, settings: Settings) -
     listening: List.filled(65_536 / 64, u64(0)),
     links: FlowMap.new(settings.max_connections, seed, Link.opening(no_tag, 0s, settings, 0s)),
     timers: Timers(settings.max_connections),
-    half_open: TinyRecords(settings.max_half_open, period, seed),
-    openers: List.filled(settings.max_half_open, Openers(no_tag)),
-    quiet: TinyRecords(settings.max_quiet + settings.max_connections, period, seed),
+    half_open: TinyRecords(settings.max_half_open, period, seed, HalfOpen(no_tag, no_tag)),
+    quiet: TinyRecords(settings.max_quiet + settings.max_connections, period, seed, Halves(no_tag)),
   }
 }
 
@@ -443,7 +441,7 @@ pub fn Table.receive(edit self, incoming: Packet) -> Output {
   spec was = (old self).stage(flow_of(incoming), incoming.to_tag)
   spec state = (old @links).get(flow_of(incoming))?.value.state
   spec is_barred = (old self).bars(incoming, old @now)
-  spec had_heard = (old self).openers_at(flow_of(incoming))
+  spec had_heard = (old self).half_open_at(flow_of(incoming))
   spec was_unoffered = (old @half_open).get(flow_of(incoming)) is none
 
   claim never allocates
@@ -505,7 +503,7 @@ pub fn Table.receive(edit self, incoming: Packet) -> Output {
   claim every tag: Tag {
     if incoming.kind is :open
         and tag != incoming.from_tag
-        and @openers_at(flow_of(incoming)) is some(heard) {
+        and @half_open_at(flow_of(incoming)) is some(heard) {
       heard.is_safe_from(tag, @now)
         or (had_heard is some(earlier) and not earlier.is_safe_from(tag, @now))
     }
@@ -578,7 +576,7 @@ pub fn Table.receive(edit self, incoming: Packet) -> Output {
   if incoming.kind is :open { @half_open.prefetch(flow) }
 
   if @quiet.find(flow) is some(slot) {
-    return Output { send: answer_quietly(@quiet.tag_at(slot), incoming) }
+    return Output { send: answer_quietly(@quiet.at(slot).whole(), incoming) }
   }
 
   if not @is_ready() { return Output { send: reset_for(incoming) } }
@@ -600,7 +598,7 @@ spec fn Table.was_expecting(self, incoming: Packet) -> Bool {
   if @links.get(flow)?.value is some(held) {
     incoming.to_tag == held.tag and (held.state is :opening or held.peer_tag() == incoming.from_tag)
   } else {
-    @half_open.get(flow)?.tag == incoming.to_tag
+    @offered_tag(flow) == incoming.to_tag
   }
 }
 
@@ -694,7 +692,7 @@ fn Table.release(edit self, slot: Slot, quiet_tag: Tag?) {
   claim @links.get(released) is none and @leaves_others_alone(old self, released)
   claim @quiet.get(released)?.since == if quiet_tag is none { none } else { some(@now) }
 
-  if quiet_tag is some(tag) { _ = @quiet.add(@links.flow_at(slot), tag) }
+  if quiet_tag is some(tag) { _ = @quiet.add(@links.flow_at(slot), Halves(tag)) }
   if @links.at(slot).is_queued { @links.dequeue(slot) }
   @timers.remove(slot)
   @links.remove(slot)
@@ -729,17 +727,16 @@ fn Table.answer_open(edit self, flow: Flow, open: Packet) -> Packet? {
   if not @is_listening(flow.local_port) { return open.reply(:refuse) }
 
   if @half_open.find(flow) is some(slot) {
-    @openers[slot].hear_open(open.from_tag)
     @half_open.renew(slot)
-    return offer(open, @half_open.tag_at(slot))
+    @half_open.at(slot).hear_open(open.from_tag)
+    return offer(open, @half_open.at(slot).tag())
   }
 
   if not @has_allowance() { return none }
 
   if @half_open.is_full() { @half_open.remove_oldest() }
   tag = @tags.issue(flow)
-  slot = @half_open.add(flow, tag)
-  @openers[slot] = Openers(open.from_tag)
+  _ = @half_open.add(flow, HalfOpen(tag, open.from_tag))
   offer(open, tag)
 }
 
@@ -749,8 +746,8 @@ fn Table.answer_confirm(edit self, flow: Flow, confirm: Packet) -> Packet? {
   proved require @is_ready() and @links.get(flow) is none and @quiet.get(flow) is none
 
   slot = @half_open.find(flow) else return confirm.reply(:reset)
-  if @half_open.tag_at(slot) != confirm.to_tag { return confirm.reply(:reset) }
-  if @openers[slot].barred(@now) == confirm.from_tag { return confirm.reply(:reset) }
+  if @half_open.at(slot).tag() != confirm.to_tag { return confirm.reply(:reset) }
+  if @half_open.at(slot).barred(@now) == confirm.from_tag { return confirm.reply(:reset) }
   if not @is_listening(flow.local_port) {
     @half_open.remove(slot)
     return confirm.reply(:reset)
@@ -768,13 +765,13 @@ fn Table.answer_confirm(edit self, flow: Flow, confirm: Packet) -> Packet? {
 // get in.
 fn Table.withdraw_offer(edit self, flow: Flow, reset: Packet) {
   slot = @half_open.find(flow) else return
-  if @half_open.tag_at(slot) != reset.to_tag { return }
-  if @openers[slot].hear_reset(reset.from_tag, @now, @settings) { @half_open.remove(slot) }
+  if @half_open.at(slot).tag() != reset.to_tag { return }
+  if @half_open.at(slot).hear_reset(reset.from_tag, @now, @settings) { @half_open.remove(slot) }
 }
 
 fn Table.take_half_open(edit self, flow: Flow) -> Tag? {
   slot = try @half_open.find(flow)
-  tag = @half_open.tag_at(slot)
+  tag = @half_open.at(slot).tag()
   @half_open.remove(slot)
   tag
 }

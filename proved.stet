@@ -106,10 +106,10 @@ pub fn outlasts_an_old_reset(edit table: Table, reset: Packet, openers: [Tag]) -
 
   if reset.kind is not :reset or openers.has(reset.from_tag) { return proof_only(true) }
   spec flow = conntable.flow_of(reset)
-  spec is_new = table.openers_at(flow) is none
+  spec is_new = table.half_open_at(flow) is none
   for tag in openers {
-    invariant if is_new and table.openers_at(flow) is some(heard) {
-      heard.is_safe_from(reset.from_tag, table.now)
+    invariant if is_new and table.half_open_at(flow) is some(record) {
+      record.is_safe_from(reset.from_tag, table.now)
     }
 
     _ = table.receive(Packet { ..reset, kind: :open, from_tag: tag })

@@ -13,7 +13,7 @@ spec fn Table.is_in_order(self, flow: Flow) -> Bool {
       and @timers.due_of(held.slot) is some(due)
       and due <= held.value.due
   } else if @half_open.get(flow) is some(offered) {
-    @quiet.get(flow) is none and @tags.has_used(flow, offered.tag)
+    @quiet.get(flow) is none and @tags.has_used(flow, offered.value.tag())
   } else {
     true
   }
@@ -38,7 +38,7 @@ internal type Stage = unborn | half_open | queued | handed_over | over
 internal spec fn Table.stage(self, flow: Flow, tag: Tag) -> Stage {
   if @links.get(flow)?.value is some(held) and held.tag == tag {
     if held.is_queued { :queued } else { :handed_over }
-  } else if @half_open.get(flow)?.tag == tag {
+  } else if @offered_tag(flow) == tag {
     :half_open
   } else if @tags.has_used(flow, tag) {
     :over
@@ -139,22 +139,22 @@ internal spec fn Table.keeps_limits(self, before: Table) -> Bool {
   }
 }
 
-internal spec fn Table.openers_at(self, flow: Flow) -> Openers? {
-  @openers.get((try @half_open.get(flow)).slot)
-}
+internal spec fn Table.half_open_at(self, flow: Flow) -> HalfOpen? { @half_open.get(flow)?.value }
+
+spec fn Table.offered_tag(self, flow: Flow) -> Tag? { (try @half_open_at(flow)).tag() }
 
 // Whether the half-open record that a packet is sent to would heed its sender's reset.
 internal spec fn Table.heeds(self, incoming: Packet) -> Bool {
   @stage(flow_of(incoming), incoming.to_tag) is :half_open
-    and @openers_at(flow_of(incoming)) is some(heard)
-    and heard.may_have(incoming.from_tag)
+    and @half_open_at(flow_of(incoming)) is some(record)
+    and record.may_be_from(incoming.from_tag)
 }
 
 // Whether the half-open record that a packet is sent to bars its sender, up to a given time.
 internal spec fn Table.bars(self, incoming: Packet, until: Duration) -> Bool {
   @stage(flow_of(incoming), incoming.to_tag) is :half_open
-    and @openers_at(flow_of(incoming)) is some(heard)
-    and heard.barred(until) == incoming.from_tag
+    and @half_open_at(flow_of(incoming)) is some(record)
+    and record.barred(until) == incoming.from_tag
 }
 
 // Whether each half-open record that's left heeds all that it did, and lifts no bar early.

@@ -1,19 +1,18 @@
 // Tiny records, for connections that are half-open or recently closed. A record holds only a flow
-// and a tag, and is forgotten after a fixed time. It takes 28 bytes, and 9 more in the index.
+// and a small value, and is forgotten after a fixed time. It takes 20 bytes more than its value,
+// and 9 more in the index.
 //
 // All records last equally long, so a queue in order of age is the only timer that they need.
 
 import ./flow_map { Flow, FlowMap, Slot }
-import ./halves { Halves }
-import ./packet { Tag }
 
 // A record's age is kept in 32 bits of milliseconds, which is a little over 49 days.
 pub const longest_lifetime = 49 * 24h
 
-type Record { tag: Halves, born_ms: u32, born: ProofOnly<Duration> }
+type Record<T: Plain + Equal> { value: T, born_ms: u32, born: ProofOnly<Duration> }
 
-pub type TinyRecords {
-  records: FlowMap<Record>,
+pub type TinyRecords<T: Plain + Equal> {
+  records: FlowMap<Record<T>>,
   lifetime_ms: Int,
   now_ms: Int = 0,
   // The exact times, which the claims are about.
@@ -28,16 +27,16 @@ pub type TinyRecords {
         and held.value.born_ms == u32.wrap(held.value.born.ms())
     }
   }
-  claim every pub method { @lifetime == old @lifetime }
-  claim every pub method except [advance] { @now == old @now }
+  claim every pub method except [at] { @lifetime == old @lifetime }
+  claim every pub method except [advance, at] { @now == old @now }
 
 // What a record stands for.
-pub data Kept { slot: Slot, tag: Tag, since: Duration }
+pub data Kept<T: Plain + Equal> { slot: Slot, value: T, since: Duration }
 
-pub spec fn TinyRecords.get(self, flow: Flow) -> Kept? {
+pub spec fn TinyRecords.get(self, flow: Flow) -> Kept<T>? {
   held = try @records.get(flow)
   record = held.value
-  Kept { slot: held.slot, tag: record.tag.whole(), since: record.born }
+  Kept { slot: held.slot, value: record.value, since: record.born }
 }
 
 // The flow whose record is in a slot, if any is.
@@ -45,19 +44,24 @@ pub spec fn TinyRecords.flow_in(self, slot: Slot) -> Flow? {
   if @records.is_live(slot) { @records.flow_at(slot) } else { none }
 }
 
-pub spec fn TinyRecords.differs_only_at(self, other: TinyRecords, changed: Flow) -> Bool {
+pub spec fn TinyRecords.differs_only_at(self, other: TinyRecords<T>, changed: Flow) -> Bool {
   every flow: Flow { flow == changed or @get(flow) == other.get(flow) }
 }
 
-pub fn TinyRecords.new(capacity: Size, lifetime: Duration, seed: [u64; 2]) -> TinyRecords {
+// `blank` fills the slots that have never been used.
+pub fn TinyRecords.new(
+  capacity: Size,
+  lifetime: Duration,
+  seed: [u64; 2],
+  blank: T,
+) -> TinyRecords<T> {
   require 0s < lifetime <= longest_lifetime
 
   claim result.lifetime == lifetime and result.now == 0s
   claim every flow: Flow { result.get(flow) is none }
 
-  blank = Record { tag: Halves(0), born_ms: 0, born: proof_only(0s) }
   TinyRecords {
-    records: FlowMap.new(capacity, seed, blank),
+    records: FlowMap.new(capacity, seed, Record { value: blank, born_ms: 0, born: proof_only(0s) }),
     lifetime_ms: lifetime.round_up(1ms).ms(),
     lifetime: proof_only(lifetime),
   }
@@ -69,28 +73,25 @@ pub fn TinyRecords.is_full(self) -> Bool { @records.is_full() }
 
 pub fn TinyRecords.prefetch(self, flow: Flow) { @records.prefetch(flow) }
 
-pub fn TinyRecords.find(self, flow: Flow) -> Slot? {
+// An open looks in both stores, and the calls alone cost a flood several percent.
+pub inline fn TinyRecords.find(self, flow: Flow) -> Slot? {
   claim result == @get(flow)?.slot
   claim if result is some(slot) { @flow_in(slot) == flow }
 
   @records.find(flow)
 }
 
-pub fn TinyRecords.tag_at(self, slot: Slot) -> Tag {
-  claim if @flow_in(slot) is some(flow) { @get(flow)?.tag == result }
-
-  @records.at(slot).tag.whole()
-}
+pub fn TinyRecords.at(self, slot: Slot) -> edit T { @records.at(slot).value }
 
 // Adds a record for a flow that has none. It keeps its slot, which is less than the capacity.
-pub fn TinyRecords.add(edit self, flow: Flow, tag: Tag) -> Slot {
+pub fn TinyRecords.add(edit self, flow: Flow, value: T) -> Slot {
   require not @is_full()
   proved require @get(flow) is none
 
   claim every other: Flow { (old self).get(other)?.slot != result }
-  claim @get(flow) == Kept { slot: result, tag, since: @now } and @differs_only_at(old self, flow)
+  claim @get(flow) == Kept { slot: result, value, since: @now } and @differs_only_at(old self, flow)
 
-  slot = @records.add(flow, Record { tag: Halves(tag), born_ms: u32.wrap(@now_ms), born: @now })
+  slot = @records.add(flow, Record { value, born_ms: u32.wrap(@now_ms), born: @now })
   @records.enqueue(slot)
   slot
 }
@@ -101,7 +102,7 @@ pub fn TinyRecords.renew(edit self, slot: Slot) {
 
   claim @flow_in(slot) == (old self).flow_in(slot)
   claim if @flow_in(slot) is some(flow) {
-    @get(flow)?.tag == (old self).get(flow)?.tag
+    @get(flow)?.value == (old self).get(flow)?.value
       and @get(flow)?.slot == slot
       and @get(flow)?.since == @now
       and @differs_only_at(old self, flow)
@@ -158,7 +159,7 @@ pub fn TinyRecords.advance(edit self, now: Duration) {
 }
 
 // Every record is as it was before, unless it's gone because its whole lifetime has passed.
-pub spec fn TinyRecords.has_only_expired(self, before: TinyRecords, now: Duration) -> Bool {
+pub spec fn TinyRecords.has_only_expired(self, before: TinyRecords<T>, now: Duration) -> Bool {
   every flow: Flow {
     @get(flow) == before.get(flow)
       or (@get(flow) is none
