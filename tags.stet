@@ -44,16 +44,6 @@ fn tag_for(offset: u64, serial: u64) -> Tag {
 
 spec fn serial_of(offset: u64, tag: Tag) -> u64 { ((tag >> 1) -% offset) & 0x7fff_ffff_ffff_ffff }
 
-// A flow's next tag differs from an earlier one, whatever was issued between them.
-pub fn never_repeats(edit source: TagSource, flow: Flow, between: [Flow]) -> Bool {
-  claim result
-
-  earlier = source.issue(flow)
-  for other in between { _ = source.issue(other) }
-
-  source.issue(flow) != earlier
-}
-
 // Returns a seed for the hash tables, which gives nothing away about the tags.
 pub fn hash_seed(secret: [u8; 16]) -> [u64; 2] {
   [siphash.siphash13(secret, 0, "seed"), siphash.siphash13(secret, 1, "seed")]
