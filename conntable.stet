@@ -18,7 +18,7 @@ import ./tags { TagSource }
 import ./timers { Timers }
 import ./tiny { TinyRecords }
 
-part link_store, listening, restart, rules
+part link_store, listening, receive_rules, restart, rules
 
 pub type Endpoint = packet.Endpoint
 pub type Kind = packet.Kind
@@ -419,134 +419,37 @@ pub fn Table.next_deadline(self) -> Duration? {
   @timers.earliest()?.due
 }
 
-// Takes a packet from the wire. Any packet is allowed, however old, repeated or forged.
+// Takes a packet from the wire. Any packet is allowed, however old, repeated or forged. Each of
+// these claims is spelled out in receive_rules.stet.
 pub fn Table.receive(edit self, incoming: Packet) -> Output {
-  spec is_stranger = not (old self).was_expecting(incoming)
-  spec was = (old self).stage(flow_of(incoming), incoming.to_tag)
-  spec state = (old @links).get(flow_of(incoming))?.value.state
-  spec is_barred = (old self).bars(incoming, old @now)
-  spec had_heard = (old self).half_open_at(flow_of(incoming))
-  spec was_unoffered = (old @half_open).get(flow_of(incoming)) is none
-
   claim never allocates
 
-  // No open can touch a connection, and nor can any packet that lacks its tags.
-  claim if incoming.kind is :open or is_stranger {
-    identical(@links, old @links)
-      and identical(@timers, old @timers)
-      and identical(@quiet, old @quiet)
-      and result.event is none
-      and result.deliver_to is none
-  }
-
-  // Rule 3: whatever its tags, a packet does nothing to a connection on any other ports.
+  // Rule 3: a packet only reaches the connection whose ports and tags it has.
   claim @leaves_others_alone(old self, flow_of(incoming))
+  claim @kept_stranger_out(old self, incoming, result)
+  claim told_only_of_addressee(old self, incoming, result)
 
-  // What the application is told is about the connection that the packet was addressed to.
-  claim if result.deliver_to is some(connection) {
-    (old self).is_addressed_to(incoming, connection)
-  }
+  // Rule 1: nothing from an earlier connection gets into a later one.
+  claim @ignored_packet_for_ended(old self, incoming)
+  claim @took_only_an_answer(old self, incoming, result)
+  claim answered_only_an_open(incoming, result)
 
-  claim if result.event is some(event) { (old self).is_addressed_to(incoming, event.connection()) }
+  // Rule 1: an opener's reset stops its own confirm, and a stranger's stops nobody's.
+  claim @heeds_whom_it_offered(old self, incoming, result)
+  claim @obeyed_openers_reset(old self, incoming)
+  claim @exposed_only_to_opener(old self, incoming)
+  claim @outlasted_strangers_reset(old self, incoming)
 
-  // Rule 1: a packet for a connection that's over changes nothing, unless it's an open.
-  claim if was is :over and incoming.kind is not :open { identical(self, old self) }
+  // Rules 2, 6 and 8, in that order.
+  claim @queued_only_by_confirm(old self, incoming)
+  claim @kept_our_direction_open(old self, incoming)
+  claim @closed_only_after_both(old self, incoming, result)
+  claim @ignored_packet_past_limit(old self, incoming, result)
 
-  // Rule 8: once a connect's limit is reached, no packet connects it or makes it send.
-  claim if (old self).is_past_limit(flow_of(incoming)) {
-    identical(self, old self) and result == Output {}
-  }
-
-  // Rule 1: until a `connect` has a peer, it's only moved by an answer to its own open. A table
-  // gives those answers to nothing else, so they can't be older than the `connect`.
-  claim if state == :opening {
-    next = @links.get(flow_of(incoming))?.value.state
-    result.deliver_to is none and match incoming.kind {
-      :offer => next is some(:opening | :confirming) and result.event is none
-      :refuse => next is none | some(:opening)
-      else => next == :opening and result.event is none
-    }
-  }
-
-  claim if result.send is some(answer) and answers_open(answer) {
-    incoming.kind is :open and answer.to == incoming.from and answer.to_tag == incoming.from_tag
-  }
-
-  // Rule 1: a half-open record heeds whoever it makes its offer to. Once their reset has reached
-  // it, their confirm can't complete it.
-  claim if result.send is some(answer) and answer.kind is :offer and state is none {
-    @heeds(answer.reply(:reset))
-  }
-
-  claim if incoming.kind is :reset and incoming.to.host == @host and (old self).heeds(incoming) {
-    @stage(flow_of(incoming), incoming.to_tag) is :over
-      or @bars(incoming, @now + @settings.max_packet_lifetime)
-  }
-
-  // Rule 1: a reset from a tag that never opened a half-open record does its openers no harm.
-  claim every tag: Tag {
-    if incoming.kind is :open
-        and tag != incoming.from_tag
-        and @half_open_at(flow_of(incoming)) is some(heard) {
-      heard.is_safe_from(tag, @now)
-        or (had_heard is some(earlier) and not earlier.is_safe_from(tag, @now))
-    }
-  }
-
-  claim if incoming.kind is :reset
-      and was is :half_open
-      and had_heard is some(earlier)
-      and earlier.is_safe_from(incoming.from_tag, @now) {
-    @stage(flow_of(incoming), incoming.to_tag) is :half_open and every tag: Tag {
-      tag == incoming.from_tag or not @bars(Packet { ..incoming, from_tag: tag }, @now)
-    }
-  }
-
-  // Rule 2: only a confirm puts a connection in the queue, and it uses up its half-open record.
-  claim every tag: Tag {
-    if @stage(flow_of(incoming), tag) is :queued
-        and (old self).stage(flow_of(incoming), tag) is not :queued {
-      incoming.kind is :confirm and tag == incoming.to_tag and was is :half_open and not is_barred
-    }
-  }
-
-  // A good confirm does get in while there's room, and good data does get through.
-  claim if was is :half_open
-      and incoming.kind is :confirm
-      and not is_barred
-      and incoming.to.host == @host
-      and @is_listening(incoming.to.port)
-      and (old self).has_room()
-      and old @links.queue_size < @settings.backlog {
-    @stage(flow_of(incoming), incoming.to_tag) is :queued
-  }
-
-  claim if was is :handed_over
-      and incoming.kind is :data
-      and incoming.to.host == @host
-      and not is_stranger
-      and state is some(:established | :closing | :half_closed) {
-    result.deliver_to is not none
-  }
-
-  // Rule 6: nothing but a reset closes our direction.
-  claim if state is some(:established | :peer_closed) and incoming.kind is not :reset {
-    @links.get(flow_of(incoming))?.value.state is some(:established | :peer_closed)
-  }
-
-  // Rule 6: a clean ending takes both closes, and leaves the ports quiet.
-  claim if result.event is some(:ended(_, :closed)) {
-    (state, incoming.kind) is (some(:half_closed), :close) | (some(:finishing), :close_ack)
-      and @has_just_gone_quiet(flow_of(incoming))
-  }
-
-  // Only a new half-open record uses any allowance. With none left, an open from new ports changes
-  // nothing.
-  claim @tags.issued
-    == old @tags.issued + Int(was_unoffered and @half_open.get(flow_of(incoming)) is not none)
-  claim if incoming.kind is :open and was_unoffered and (old self).handshakes_left() == 0 {
-    identical(self, old self)
-  }
+  // Good packets do get in, and only a new handshake uses any allowance.
+  claim @queued_good_confirm(old self, incoming)
+  claim delivered_good_data(old self, incoming, result)
+  claim @counted_only_new_handshake(old self, incoming)
 
   if incoming.to.host != @host { return Output {} }
 

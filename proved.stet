@@ -108,9 +108,7 @@ pub fn outlasts_an_old_reset(edit table: Table, reset: Packet, openers: [Tag]) -
   spec flow = conntable.flow_of(reset)
   spec is_new = table.half_open_at(flow) is none
   for tag in openers {
-    invariant if is_new and table.half_open_at(flow) is some(record) {
-      record.is_safe_from(reset.from_tag, table.now)
-    }
+    invariant if is_new { not table.is_exposed_to(flow, reset.from_tag) }
 
     _ = table.receive(Packet { ..reset, kind: :open, from_tag: tag })
   }

@@ -195,25 +195,6 @@ spec fn Table.is_held(self, connection: Connection) -> Bool {
     and @links.get(connection.flow)?.slot == connection.slot
 }
 
-// Whether a packet has the tag that we gave its flow, and the peer's too if we've taken one.
-spec fn Table.was_expecting(self, incoming: Packet) -> Bool {
-  flow = flow_of(incoming)
-  if @links.get(flow)?.value is some(held) {
-    incoming.to_tag == held.tag and (held.state is :opening or held.peer_tag() == incoming.from_tag)
-  } else {
-    @offered_tag(flow) == incoming.to_tag
-  }
-}
-
-// Whether a packet has the ports and the tags of a connection that the application holds.
-spec fn Table.is_addressed_to(self, incoming: Packet, connection: Connection) -> Bool {
-  incoming.to.host == @host
-    and connection.flow == flow_of(incoming)
-    and connection.tag == incoming.to_tag
-    and @is_held(connection)
-    and @was_expecting(incoming)
-}
-
 // Whether a packet goes from a live connection to its peer, with both their tags.
 spec fn Table.is_sent_by(self, outgoing: Packet, connection: Connection) -> Bool {
   outgoing.from == Endpoint { host: @host, port: connection.local_port() }

@@ -9,9 +9,9 @@ import ./flow_map { Flow, FlowMap, Slot }
 // A record's age is kept in 32 bits of milliseconds, which is a little over 49 days.
 pub const longest_lifetime = 49 * 24h
 
-type Record<T: Plain + Equal> { value: T, born_ms: u32, born: ProofOnly<Duration> }
+type Record<T: Plain> { value: T, born_ms: u32, born: ProofOnly<Duration> }
 
-pub type TinyRecords<T: Plain + Equal> {
+pub type TinyRecords<T: Plain> {
   records: FlowMap<Record<T>>,
   lifetime_ms: Int,
   now_ms: Int = 0,
@@ -31,7 +31,7 @@ pub type TinyRecords<T: Plain + Equal> {
   claim every pub method except [advance, at] { @now == old @now }
 
 // What a record stands for.
-pub data Kept<T: Plain + Equal> { slot: Slot, value: T, since: Duration }
+pub data Kept<T: Plain> { slot: Slot, value: T, since: Duration }
 
 pub spec fn TinyRecords.get(self, flow: Flow) -> Kept<T>? {
   held = try @records.get(flow)
@@ -45,7 +45,7 @@ pub spec fn TinyRecords.flow_in(self, slot: Slot) -> Flow? {
 }
 
 pub spec fn TinyRecords.differs_only_at(self, other: TinyRecords<T>, changed: Flow) -> Bool {
-  every flow: Flow { flow == changed or @get(flow) == other.get(flow) }
+  every flow: Flow { flow == changed or identical(@get(flow), other.get(flow)) }
 }
 
 // `blank` fills the slots that have never been used.
@@ -76,7 +76,9 @@ pub fn TinyRecords.prefetch(self, flow: Flow) { @records.prefetch(flow) }
 // An open looks in both stores, and the calls alone cost a flood several percent.
 pub inline fn TinyRecords.find(self, flow: Flow) -> Slot? {
   claim result == @get(flow)?.slot
-  claim if result is some(slot) { @flow_in(slot) == flow }
+  claim if result is some(slot) {
+    @flow_in(slot) == flow and identical(@get(flow)?.value, some(@at(slot)))
+  }
 
   @records.find(flow)
 }
@@ -89,7 +91,8 @@ pub fn TinyRecords.add(edit self, flow: Flow, value: T) -> Slot {
   proved require @get(flow) is none
 
   claim every other: Flow { (old self).get(other)?.slot != result }
-  claim @get(flow) == Kept { slot: result, value, since: @now } and @differs_only_at(old self, flow)
+  claim identical(@get(flow), some(Kept { slot: result, value, since: @now }))
+  claim @differs_only_at(old self, flow)
 
   slot = @records.add(flow, Record { value, born_ms: u32.wrap(@now_ms), born: @now })
   @records.enqueue(slot)
@@ -102,7 +105,7 @@ pub fn TinyRecords.renew(edit self, slot: Slot) {
 
   claim @flow_in(slot) == (old self).flow_in(slot)
   claim if @flow_in(slot) is some(flow) {
-    @get(flow)?.value == (old self).get(flow)?.value
+    identical(@get(flow)?.value, (old self).get(flow)?.value)
       and @get(flow)?.slot == slot
       and @get(flow)?.since == @now
       and @differs_only_at(old self, flow)
@@ -128,7 +131,9 @@ pub fn TinyRecords.remove(edit self, slot: Slot) {
 pub fn TinyRecords.remove_oldest(edit self) {
   require @count() > 0
 
-  claim every flow: Flow { @get(flow) is none or @get(flow) == (old self).get(flow) }
+  claim every flow: Flow {
+    @get(flow) is none or identical(@get(flow), (old self).get(flow))
+  }
 
   @remove(@records.first_queued() else panic("every record is in the queue"))
 
@@ -161,7 +166,7 @@ pub fn TinyRecords.advance(edit self, now: Duration) {
 // Every record is as it was before, unless it's gone because its whole lifetime has passed.
 pub spec fn TinyRecords.has_only_expired(self, before: TinyRecords<T>, now: Duration) -> Bool {
   every flow: Flow {
-    @get(flow) == before.get(flow)
+    identical(@get(flow), before.get(flow))
       or (@get(flow) is none
         and before.get(flow) is some(kept)
         and now.micros() - kept.since.micros() > before.lifetime.micros())

@@ -1,8 +1,6 @@
 fn flow_to(port: u16) -> Flow { Flow { peer_host: 1, peer_port: 2, local_port: port } }
 
-pub fn seed_of<T: Plain + Equal>(records: TinyRecords<T>) -> [u64; 2] {
-  flow_map.seed_of(records.records)
-}
+pub fn seed_of<T: Plain>(records: TinyRecords<T>) -> [u64; 2] { flow_map.seed_of(records.records) }
 
 fn TinyRecords.ports(self) -> List<u16> {
   [u16(1), 2, 3].filter(port => @find(flow_to(port)) is not none)
