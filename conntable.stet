@@ -314,7 +314,9 @@ pub fn Table.abort(edit self, connection: Connection) -> Packet? {
   claim @leaves_others_alone(old self, connection.flow)
   claim @stage(connection.flow, connection.tag) is not :queued | :handed_over
   claim if result is some(reset) {
-    (old self).is_sent_by(reset, connection) and @has_just_gone_quiet(connection.flow)
+    reset.kind is :reset
+      and (old self).is_sent_by(reset, connection)
+      and @has_just_gone_quiet(connection.flow)
   }
 
   // An earlier connection's handle doesn't reach a later one.
@@ -440,11 +442,10 @@ pub fn Table.receive(edit self, incoming: Packet) -> Output {
   claim @exposed_only_to_opener(old self, incoming)
   claim @outlasted_strangers_reset(old self, incoming)
 
-  // Rules 2, 6 and 8, in that order.
-  claim @queued_only_by_confirm(old self, incoming)
-  claim @kept_our_direction_open(old self, incoming)
-  claim @closed_only_after_both(old self, incoming, result)
-  claim @ignored_packet_past_limit(old self, incoming, result)
+  claim @queued_only_by_confirm(old self, incoming)             // Rule 2.
+  claim @kept_our_direction_open(old self, incoming)            // Rule 6.
+  claim @closed_only_after_both(old self, incoming, result)     // Rule 6.
+  claim @ignored_packet_past_limit(old self, incoming, result)  // Rule 8.
 
   // Good packets do get in, and only a new handshake uses any allowance.
   claim @queued_good_confirm(old self, incoming)

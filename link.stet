@@ -240,6 +240,11 @@ pub fn Link.hear(edit self, packet: Packet, now: Duration, settings: Settings) -
 
 // Runs the link's timer, which may ring before the link is due.
 pub fn Link.ring(edit self, now: Duration, settings: Settings) -> Alarm {
+  // A timer that rings early neither moves the link on nor ends it.
+  claim if now < old @due {
+    @due == old @due and result is :nothing | :report_peer_closed
+  }
+
   if replace(edit @is_close_unreported, false) { return :report_peer_closed }
   if now < @due { return :nothing }
 
