@@ -1,46 +1,121 @@
 # conntable
 
-A connection table for homemade transports. It runs each connection through its handshake,
-acceptance queue, shutdown and quiet period, and copes with crossed opens, half closes, reboots and
-floods. It does no I/O: give it packets and the time, and send the packets that it returns.
+This package opens and closes connections for a transport of your own, such as one that's built on
+UDP. It takes each connection through its handshake, acceptance queue, shutdown and quiet period,
+and keeps an old connection's late packets out of the next one. It copes with ends that open at
+once, half closes, reboots and floods.
 
-Add it with `stet add DIR net/conntable`, where DIR is this folder.
+It does no I/O. You give a `Table` the packets that arrive and the time, and you send the packets
+that it returns. Its protocol is its own, so both ends have to use it.
+
+## A first connection
+Add the package with `stet add DIR net/conntable`, where DIR is this folder. This program then opens
+a connection between two tables, sends data over it, and closes it.
 
 ```stet
-import net/conntable { Endpoint, Settings, Table }
+import net/conntable { Endpoint, Packet, Settings, Table }
 
-fn new_table(host: u32, settings: Settings) -> Table {
+const settings = Settings { max_packet_lifetime: 2s }
+
+fn ready_table(host: u32) -> Table {
   var secret = [u8(0); 16]
   secret.copy_from(Random.bytes(16))
-  Table(host, secret, settings)
+  var table = Table(host, secret, settings)
+
+  // A new table waits out one quiet period. Here the time is simulated, so we can skip ahead.
+  table.tick(settings.quiet_period())
+  table
+}
+
+// Delivers a packet, and each answer in turn. This wire is perfect, so nothing has to be retried.
+fn carry(edit client: Table, edit server: Table, first: Packet) {
+  var next = some(first)
+  while next is some(packet) {
+    is_for_client = packet.to.host == client.host
+    name = if is_for_client { "client" } else { "server" }
+    output = if is_for_client { client.receive(packet) } else { server.receive(packet) }
+    match output.event {
+      some(:connected(_)) => Console.print("{name}: connected")
+      some(:peer_closed(_)) => Console.print("{name}: the peer has closed")
+      some(:ended(_, ending)) => Console.print("{name}: ended as {ending}")
+      none => {}
+    }
+
+    if output.deliver_to is some(connection) {
+      Console.print("{name}: data from port {connection.peer().port}")
+    }
+
+    next = output.send
+  }
 }
 
 fn main() {
-  settings = Settings { max_packet_lifetime: 2s }
-  var client = new_table(1, settings), server = new_table(2, settings)
+  var client = ready_table(1), server = ready_table(2)
   server.listen(80)
 
-  // A new table waits out one quiet period. Here the time is simulated, so we can skip ahead.
-  client.tick(settings.quiet_period())
-  server.tick(settings.quiet_period())
-
-  // This wire is perfect, so nothing has to be retried. demo/main.stet has a whole event loop.
   (ours, open) = client.connect(5000, Endpoint { host: 2, port: 80 })
-  var next = some(open)
-  while next is some(packet) {
-    output = if packet.to.host == 1 { client.receive(packet) } else { server.receive(packet) }
-    next = output.send
-  }
-
+  carry(edit client, edit server, open)
   theirs = server.accept() else panic("the handshake has finished")
-  if server.receive(client.data_header(ours)).deliver_to == theirs {
-    Console.print("data from port {theirs.peer().port}")
-  }
+
+  // On a real wire, your own bytes would follow this header.
+  header = client.data_header(ours)
+  carry(edit client, edit server, header)
+
+  // Each end closes its own direction.
+  our_close = client.close(ours)
+  carry(edit client, edit server, our_close)
+  their_close = server.close(theirs)
+  carry(edit client, edit server, their_close)
 }
 ```
 
-To see it on a lossy wire, build the demo: `stet build demo/main.stet -o tmp/demo && tmp/demo`.
-That wire is the module `net/conntable/wire`, which your own tests can use too.
+It prints:
+
+```text
+client: connected
+server: data from port 5000
+server: the peer has closed
+client: ended as closed
+server: ended as closed
+```
+
+demo/main.stet has a whole event loop on a lossy wire. Run it with
+`stet build demo/main.stet -o tmp/demo && tmp/demo`. That wire is the module `net/conntable/wire`,
+which your own tests can use too.
+
+## Opening, using and closing
+**Run the table.** Whenever you wake, call `tick` with the time, and then `next_due` until it
+returns none. Give `receive` each packet that arrives. Both return an `Output`, which may hold a
+packet to `send` and an `event`.
+
+**Open a connection.** A server calls `listen`, and tries `accept` after packets arrive. A client
+calls `connect`, and sends the packet that it returns. The client then gets the event `connected`,
+or `ended` if the handshake fails.
+
+**Use it.** Put the packet from `data_header` in front of your data, and the one from
+`receipt_header` in front of your acknowledgments. `encode` turns a packet into 29 bytes, and
+`Packet.decode` reads them back. When `receive` sets `deliver_to`, the bytes after the header belong
+to that connection. Otherwise, drop them.
+
+**Close it.** `close` ends your direction, and the peer gets the event `peer_closed`. It can go on
+sending until it closes too, and then both ends get `ended` as `closed`. For the end that closed
+first, that may come in place of `peer_closed`. A connection can also end as `refused`, `reset` or
+`timed_out`. `abort` ends one at once, and gives you no event.
+
+**The ports then rest** for a quiet period, which is 14 seconds with a 2-second packet lifetime.
+They rest after a clean close, an abort or a timeout. They don't after a refusal or a reset from the
+peer, or after an attempt that never got an offer. While they rest, `connect` fails and the peer's
+opens are ignored. So reconnecting from the same port just after the peer aborted can time out, but
+another port works at once.
+
+## What it needs from you
+- No packet may outlive `max_packet_lifetime`.
+- Tick whenever you wake, before any other call, since those take the time from the last tick. Add
+  the most that it can be behind to `max_packet_lifetime`.
+- All tables on a wire need the same `max_packet_lifetime` and `timeout`.
+- Ordering and resending data is your job. Close only when all of yours has been acknowledged.
+- Dropping corrupted packets is your job too. Each packet carries tags, which stop blind forgery,
+  but not someone who can read the wire.
 
 ## Sleeping until something is due
 `next_deadline()` returns a time on the table's clock, like the one that you give `tick`. So sleep
@@ -101,8 +176,8 @@ the peer answers, it's connected when the peer has the connection, and `reset` w
 once.
 
 ## Restarting without the wait
-A new table is no use for one quiet period, which is 14 seconds with a 2-second packet lifetime. A
-host that keeps a restart note on its disk only waits on its first run.
+A new table begins no connection for one quiet period. A host that keeps a restart note on its disk
+only waits on its first run.
 
 ```stet
 import io
@@ -160,11 +235,12 @@ The program needs access to those two files. Add this line to its `limits` block
   may edit restart.note, restart.lock
 ```
 
-A restarted table has no connections, listeners or resting ports, and its clock starts at zero. It
-isn't ready until a note of its own is reported, however long that takes. The peer needs no note,
-and its own resting ports still rest, which a connect with a long enough limit waits out.
+Nothing but the note survives a reboot. A restarted table has no connections, listeners or resting
+ports, and its clock starts at zero. It isn't ready until a note of its own is reported, however
+long that takes. The peer needs no note, and its own resting ports still rest, which a connect with
+a long enough limit waits out.
 
-**The limits**
+**The rules for notes**
 - A note is 44 bytes, and is as private as the secret, which it holds. The secret lasts until the
   host next makes an ordinary table.
 - Only the host's last reported note, or one taken after it, may be used, and by one table at a
@@ -199,17 +275,18 @@ and its own resting ports still rest, which a connect with a long enough limit w
 | `handshakes_left()`, `wants_note()` | Say how much of the allowance is left, and whether that's half or less. An ordinary table that has given no note returns none and false. |
 | `packet.encode()`, `Packet.decode(bytes)` | Convert to and from 29 bytes. |
 
-The events are `connected` (for `connect` only), `peer_closed`, and `ended` as `closed`, `refused`,
-`reset` or `timed_out`. `ended` may come in place of `peer_closed`, as when the peer closes last.
 settings.stet lists the timeouts and capacities.
 
-## What it needs from you
-- No packet may outlive `max_packet_lifetime`.
-- Tick whenever you wake, before any other call, since those take the time from the last tick. Add
-  the most that it can be behind to `max_packet_lifetime`.
-- All tables on a wire need the same `max_packet_lifetime` and `timeout`.
-- Ordering and resending data is your job. Close only when all of yours has been acknowledged.
-- So is dropping corrupted packets. Tags stop blind forgery, but not someone who can read the wire.
+## Known limits
+- Someone who sees one tag can forge packets for those ports for as long as the secret lasts, even
+  through restarts from notes.
+- With the defaults and a 2-second lifetime, quiet room allows about 7,100 closes a second. Past
+  that, the table reaches `max_quiet`, and begins no connection for seconds at a time.
+- 100,000 opens within one round trip push out a real handshake, which ends as `reset` whatever its
+  limit.
+- A restarted client that meets its last attempt's half-open record can be reset, and the dead
+  attempt can be accepted. It should connect again.
+- A clean close ends as `reset` at the server if the last close_ack is lost and the client restarts.
 
 ## How it works
 Each end of a connection has a 64-bit tag that's never used again between those ports. The handshake
@@ -237,114 +314,78 @@ With every store full, one core of a Xeon takes 100 to 150 ns for an open in a f
 
 ## What's proved
 These hold for one table, from its making to its next reboot, whatever calls and packets it's given.
-Those under "Restarts" go on through crashes. They reach down through its hash index, queues and
-timers. They don't say that no call panics. The claims are in conntable.stet, restart.stet and
-proved.stet, and rules.stet defines their terms.
+Those under "Restarts" go on through crashes. The claims are in conntable.stet, restart.stet and
+proved.stet, and rules.stet and receive_rules.stet define their terms.
+
+They don't say that no call panics. Indexes, counts, capacities, the settings' ranges and that the
+clock doesn't go back are checked as the program runs, and a fault there panics.
 
 **Old packets**
-- Each connection has a tag that no earlier one on its ports had. A `connect` that finds a half-open
-  record takes over its tag.
-- A `connect` only gets its peer from an offer that has its tag. Until then, no packet but a
-  refusal causes an event. A table only sends an offer or a refusal in answer to an open with that
-  tag. It's only tested that this keeps out every connection that was over before the `connect`.
-- A reset that reaches a `connect` with no peer shuts out its sender's tag for one packet lifetime,
-  and nobody for longer. It's only tested that later calls leave it at that, and that the `connect`
-  then finds a peer that has rebooted.
-- A packet sent to a connection that's over is never delivered and causes no event. Unless it's an
-  open, it changes nothing at all.
-- An event or a delivery that a packet causes is for the connection whose ports and tag it was sent
-  to. Once that has a peer, the packet has the peer's tag too, and the peer never changes.
-- The packets from `data_header`, `receipt_header`, `close` and `abort` have their connection's
-  ports and both its tags. An ended connection's handle can't send on, close or abort a later one.
-- Once an opener's reset has reached a half-open record, its confirm isn't queued, so long as that
-  comes within a packet lifetime.
-- If any run of opens makes a half-open record, a reset that follows from some other tag doesn't end
-  it or stop their confirms. With other calls or packets in between, that's only tested.
-- A table holds no connection, even a half-open one, until it's ready. An ordinary one isn't until a
-  quiet period has passed, and a restarted one isn't until a report succeeds.
-- Resting ports rest for the whole quiet period, and no connection begins on them meanwhile. They
-  start to rest when `receive` reports `closed`, or `abort` returns a reset. It's only tested that
-  they rest after any other clean close, or after a timeout.
+- No two connections on the same ports have the same tag. A packet sent to one that's over is never
+  delivered and causes no event. Unless it's an open, it changes nothing at all.
+- A packet only causes an event or a delivery for the connection whose ports and tags it has. A
+  connection's peer never changes, and an ended one's handle can't reach a later one.
+- A `connect` only gets its peer from an offer that has its tag, and a table only makes an offer or
+  a refusal in answer to an open.
+- Once an opener's reset has reached a half-open record, its confirm isn't queued for a packet
+  lifetime. A reset from any other tag doesn't end the record, if it directly follows the opens.
+- A table holds no connection until it's ready. Ports start to rest when `receive` reports `closed`
+  or `abort` returns a reset, and none begins on resting ports for the whole quiet period.
 
-That's as far as one table can go. That the period is long enough to keep old packets out across a
-reboot depends on both hosts and the wire, and is only tested.
+**Handing over, sending and closing**
+- `connect` and `accept` never hand over the same connection twice, and events and deliveries are
+  only for those that they've handed over. Each keeps its own `slot`.
+- If a ready table finds that it has room, it queues a good confirm to a listening port. `connect`
+  then succeeds on free ports too, unless it needs allowance and has none.
+- Good data reaches an established connection that has been handed over, until its peer closes.
+- `data_header` and `close` succeed just while our direction is open, and no packet but a reset
+  closes that. `close` leaves the peer's direction as it was.
+- `receive` only reports `closed` for the peer's close in the state `half_closed`, or for its
+  acknowledgment of ours in `finishing`.
+
+**Floods and timers**
+- No open changes an established connection, and nor does a packet that lacks its tags.
+- A packet, `connect`, `accept`, `close` and `abort` leave the connections on other ports as they
+  were, timers included, unless those are half-open. None of them allocates, nor does `tick` or
+  `next_due`.
+- `next_due` only ends a connection that's due, and passes over none that is. `next_deadline` is no
+  later than any is due.
+- `next_due` doesn't end a connect before its limit, which for a plain one is the `timeout`. If it's
+  still trying at the tick that reaches the limit, no packet changes it, and it has stopped trying
+  once `next_due` returns none.
 
 **Restarts**
 - Say that a host keeps one note on its disk, only replaces it with the latest, and only reports and
-  restarts from the one on its disk. Then wherever its crashes fall, no two connections that it's
-  handed from then on have the same ports and tag. A packet sent to a tag that it had before a
-  restart is never delivered and causes no event. Unless it's an open, it changes nothing at all.
-- That doesn't cover the peer: what it makes of old packets is only tested. So is restarting from an
-  earlier note that's still allowed, or after an ordinary table has run.
-- A table never begins more handshakes than its note covers. Only a new half-open record, or a
-  `connect` that finds none, uses one, and only a report adds any. With none left, an open that has
-  no half-open record changes nothing.
-- A note reads back as it was written. One that's just been taken can be reported, and the table is
-  then ready with a whole allowance. A report that's refused changes nothing. That damage is
-  noticed, that other tables' notes are refused, and when a note is wanted, are only tested.
-
-**At most once**
-- A handshake enters the acceptance queue at most once, and only by a confirm with its tag.
-- `connect` and `accept` never hand over the same ports and tag twice. Events and deliveries are
-  only for connections that they've handed over. Each handle has its connection's own `slot`, which
-  never changes.
-
-**Floods and other connections**
-- No open, and no packet without the tags of the connection or handshake on its ports, changes any
-  established connection, causes an event or is delivered. Nor does `tick` change one.
-- Whatever its tags, and however full the table is, a packet leaves connections on other ports as
-  they were, along with their timers. So do `connect`, `accept`, `close` and `abort`. This leaves
-  out half-open connections, since an open can push out the oldest.
-- `next_due` only ends a connection whose own timer is due, and only returns none when none is due.
-  `next_deadline` is no later than any connection is due.
-- It's only tested that timers are set to the right times, and that `next_due` gives the right
-  events: a timeout as `timed_out` and never `closed`, and a peer's close from before `accept`.
-
-**A connect's limit,** which for a plain `connect` is the `timeout`
-- Once its limit has passed and `next_due` has returned none, a connect is connected or has ended.
-  From the tick that reaches the limit, no packet changes one that's still trying or gets an answer
-  from it, and `next_due` sends nothing for it but a reset.
-- While it's trying, nothing moves its limit, and `next_due` doesn't end it early. It's only tested
-  that it retries, and that the limit has no effect once it's connected.
-- A limit that's out of range fails with `BadLimit`, and changes nothing. With any other,
-  `connect_within` succeeds just when `connect` would, and leaves other connections and their timers
-  as they were. That they keep their timing from then on is only tested.
-
-**The rest**
-- If the table is ready and finds that it has room, `connect` succeeds on free ports, unless it
-  needs allowance and has none. If it finds room, a good confirm to a listening port is queued,
-  unless its sender's reset came first.
-- That a handshake finishes is only tested. So are counting the room, answering an open, taking up
-  an offer, and `accept` returning what's queued.
-- Good data reaches an established connection that has been handed over, until its peer closes.
-- `data_header` and `close` succeed just while our direction is open, and `receipt_header` from the
-  end of the handshake to the end of the connection. `close` leaves the peer's direction as it was.
-- While our direction is open, no packet closes it or ends the connection, short of a reset.
-- `receive` only reports `closed` for the peer's close in the state `half_closed`, or for its
-  acknowledgment of ours in `finishing`. It's only tested that those states are reached rightly.
-- `listen` and `stop_listening` change whether their own port listens, and no other.
-- `connect`, `accept`, `close`, `abort`, `tick`, `next_due` and `receive` never allocate.
-- A packet reads back as it was written, and decoding never panics.
-
-## What's checked at run time
-- Indexes, counts, the stores' capacities, the settings' ranges and that the clock doesn't go back.
-  A fault panics.
+  restarts from that one. Then wherever its crashes fall, no two connections that it's handed have
+  the same ports and tag, and a packet sent to a tag from before a restart is never delivered and
+  causes no event.
+- A table never begins more handshakes than its note covers. A note that's just been taken can be
+  reported, and a report that's refused changes nothing.
+- Notes and packets read back as they were written, and decoding them never panics.
 
 ## What's only tested
-- That old packets stay out across reboots and end no later handshake, that one `connect` leads to
-  at most one connection at the peer, that it confirms for one `timeout` at most, that an offer is
-  ignored once its reset has arrived, that crossed opens make one connection, that a clean close
-  takes both ends, and that nothing waits forever.
-  tests/chaos.tests has a referee watch two hosts, on one pair of ports or three, through loss,
-  repeats, stragglers, floods, reboots that reuse their tags, and restarts from notes. It does so
-  for connects with limits too, for hosts that stall and then receive before they ask what's due,
-  and through outages and connections that outlast a reboot.
-- The rest of the protocol, its timers, its limits and the order of its queues, against a plain
-  version (tests/plain.tests) and simple models.
-- That tags depend on every bit of the secret and of the flow (tests/forging.tests), and the hash
-  tables' seeds on the secret. That this makes them hard to guess rests on SipHash.
-- The full size, under a flood of ten million opens, both for an ordinary table and for a restarted
-  one whose note the flood uses up, and 10,000 connects with limits of up to an hour
-  (test/full_size.stet).
-- That the restart example builds as shown, and repeats no tag when its runs overlap or are killed,
-  and that the loop that sleeps sends each retry on time (test/readme.sh).
+tests/chaos.tests runs two hosts through loss, repeats, stragglers, outages, stalls, floods, reboots
+and restarts, while a referee watches. tests/model.tests compares the table with a plain version of
+it. The other files in tests/ each take one subject. Only tests show these:
+
+- **Whatever depends on both hosts and the wire.** The quiet period is long enough to keep old
+  packets out across a reboot, and they end no later handshake. Crossed opens make one connection,
+  one `connect` makes at most one at its peer, a clean close takes both ends, and nothing waits
+  forever.
+- **That a handshake finishes.** Opens are answered, offers are taken up, room is counted rightly,
+  and `accept` returns what's queued, in order.
+- **The rest of what resets do.** A `connect` never pairs with an attempt that reset it, and still
+  finds that peer after a reboot. A half-open record outlasts another tag's reset even when other
+  calls or packets have followed its opens.
+- **Timers, states and events.** Retries and probes come on time, a connect confirms for one
+  `timeout` at most, and its limit affects no other connection, or its own once it's connected. The
+  closing states are reached rightly, and `next_due` gives the right events. Ports also rest after a
+  timeout.
+- **The rest of restarting.** The peer of a restarted host keeps old packets out too. It's safe to
+  restart from an earlier note that's still allowed, or after an ordinary table has run. Damaged
+  notes and other tables' notes are refused, and a note is wanted at the right time.
+- **That tags are hard to guess.** They depend on every bit of the secret and of the ports, and the
+  hash tables' seeds depend on the secret. Beyond that, it rests on SipHash.
+- **The full size.** The default table fits in 12 MB. test/full_size.stet floods a full one with ten
+  million opens, and runs 10,000 connects with limits of up to an hour.
+- **This page's three programs.** test/readme.sh builds and runs them as they're shown.

@@ -27,6 +27,11 @@ stet new . tool empty > /dev/null
 blocks "Restarting without the wait" text >> package.stet
 stet add "$package" net/conntable > /dev/null
 
+blocks "A first connection" stet > src/main.stet
+stet build -o tmp/first || fail "the first example builds"
+tmp/first > printed
+blocks "A first connection" text | cmp - printed || fail "it prints what README.md says"
+
 blocks "Restarting without the wait" stet > src/main.stet
 stet build -o tmp/restart || fail "the restart example builds"
 tmp/restart > tags
