@@ -27,15 +27,9 @@
 11. A connect confirms for one `timeout` at most, whatever its limit.
 
 ## Other rules
-- The protocol is our own, and doesn't talk to TCP. Nothing but the note survives a reboot.
 - A connection begins at `connect`, or on the listening side with the half-open record. So if the
   opener aborts or restarts, `accept` can still return that connection, unless a reset beats its
   confirm. It ends when the peer resets the ack or a probe, or times out.
-- Ports rest after a clean close, an abort or a timeout. They don't after a refusal or a reset from
-  the peer, or after an attempt that never got an offer.
-- While ports rest, `connect` fails and the peer's opens are ignored. So reconnecting from the same
-  port just after the peer aborted can time out, and another port works at once.
-- A quiet period is never cut short. At `max_quiet`, no connection begins until one is over.
 - A half-open connection lasts one quiet period from its latest open, or until its opener resets it.
   If it's dropped before its confirm arrives, the opener sees `reset`, and the table doesn't try
   again by itself.
@@ -50,17 +44,14 @@
 - An open for a port where nobody listens is refused, unless that port is opening to the same peer.
 - When opens cross, each side gets the connection from its own `connect`, and neither from `accept`.
   If the peer's handshake finished first, `connect` fails with `in_use`.
-- A `connect` only pairs with a peer that answers its open. If a confirm gets there first, it opens
-  again at once.
+- If a peer's confirm reaches a `connect` before any offer has, the `connect` opens again at once.
 - A reset doesn't end a `connect` that has no peer yet, but that takes no offer with its sender's
   tag for one packet lifetime. If another attempt of the peer's resets it too, it takes no offer at
   all for that long, and retries.
 - A connect's limit needn't be a whole number of milliseconds.
-- A host that restarts and connects on the same ports can meet the half-open record of its last
-  attempt. If that attempt's confirm or reset reaches the record before the new confirm does, the
-  `connect` can end as `reset`.
-- An ordinary table that hasn't given a note has no allowance to count, and wants no note. A
-  restarted one has none left, and wants one, until its first report.
+- A restarted host that meets its last attempt's half-open record can be reset if that attempt's
+  confirm or reset reaches the record before the new confirm does.
+- A restarted table has no allowance left, and wants a note, until its first report.
 - The note that a table was made from is another table's, so reporting it is refused. A table knows
   its own notes by their host, their secret and what they cover, so two tables that were made and
   used alike give the same notes.
