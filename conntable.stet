@@ -455,13 +455,17 @@ pub fn Table.receive(edit self, incoming: Packet) -> Output {
   if incoming.to.host != @host { return Output {} }
 
   flow = flow_of(incoming)
+
+  // A flood mostly waits for memory, so a handshake's packets wait for the stores at once.
+  if incoming.kind is :open | :confirm {
+    @quiet.prefetch(flow)
+    @half_open.prefetch(flow)
+  }
+
   if @links.find(flow) is some(slot) {
     if @links.at(slot).owns(incoming, @now) { return @hear(slot, incoming) }
     return Output { send: @answer_stranger(slot, incoming) }
   }
-
-  // A flood mostly waits for memory, so an open waits for both stores at once.
-  if incoming.kind is :open { @half_open.prefetch(flow) }
 
   if @quiet.find(flow) is some(slot) {
     return Output { send: answer_quietly(@quiet.at(slot).whole(), incoming) }

@@ -195,6 +195,13 @@ pub fn FlowMap.remove(edit self, slot: Slot) {
 // Starts to load the part of the index that finding, adding or removing a flow will need.
 pub fn FlowMap.prefetch(self, flow: Flow) { @index.prefetch(@hash(flow)) }
 
+// Starts to load what removing the front of the queue will need, including the entry behind it.
+pub fn FlowMap.prefetch_front(self) {
+  if @front == no_slot { return }
+  @prefetch(@entries[@front].flow)
+  @entries.prefetch(@entries[@front].behind)
+}
+
 pub fn FlowMap.first_queued(self) -> Slot? {
   claim if result is some(slot) { @is_live(slot) and @is_queued(slot) }
 

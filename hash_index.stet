@@ -106,7 +106,8 @@ pub fn HashIndex.add(edit self, hash: u64, slot: u32) {
   @places = proof_only(@places.with_entry(slot, cell))
 }
 
-pub fn HashIndex.remove(edit self, hash: u64, slot: u32) {
+// Each open in a flood removes a record, so this is inlined.
+pub inline fn HashIndex.remove(edit self, hash: u64, slot: u32) {
   proved require @hash_of(slot) == hash
 
   claim every other: u32 {

@@ -117,7 +117,8 @@ pub fn TinyRecords.renew(edit self, slot: Slot) {
   @records.enqueue(slot)
 }
 
-pub fn TinyRecords.remove(edit self, slot: Slot) {
+// One tick may expire every record, so this is inlined.
+pub inline fn TinyRecords.remove(edit self, slot: Slot) {
   proved require @flow_in(slot) is not none
 
   claim if (old self).flow_in(slot) is some(flow) {
@@ -138,7 +139,7 @@ pub fn TinyRecords.remove_oldest(edit self) {
   @remove(@records.first_queued() else panic("every record is in the queue"))
 
   // In a flood, the next open will push out another.
-  if @records.first_queued() is some(next) { @records.prefetch(@records.flow_at(next)) }
+  @records.prefetch_front()
 }
 
 // Moves the clock forward, and forgets the records that are older than their lifetime.
